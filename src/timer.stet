@@ -1,0 +1,74 @@
+// Failover timers, and the rules that a set of them has to follow.
+import ./delay
+
+pub data Timer { tenths: Int } where tenths >= 1
+
+Timer is FromText {
+  misfit = "must be a whole number of tenths of a second above zero, such as 4.5s"
+
+  fn read(text: Str) -> Timer? { from_delay(try delay.parse(text)) }
+}
+
+pub Timer is Shown {
+  fn text(self) -> Text { "{@tenths / 10}.{@tenths % 10}s" }
+}
+
+fn from_delay(length: delay.Delay) -> Timer? {
+  claim if result is some(timer) { timer.tenths * 100 == length.ms }
+
+  if length.ms == 0 or length.ms % 100 != 0 { return none }
+  Timer { tenths: length.ms / 100 }
+}
+
+pub fn Timer.seconds(self) -> F64 { F64(@tenths) / 10.0 }
+
+pub data Limits { min: Timer, max: Timer } where min.tenths <= max.tenths
+
+pub fn Limits.allows(self, timer: Timer) -> Bool { @min.tenths <= timer.tenths <= @max.tenths }
+
+// Why the timers that have to be kept rule out every answer. Routes are given by position.
+pub type Conflict = outside_limits(Size) | out_of_order(Size, Size)
+
+// `kept` has an item for each route in priority order: the timer that it has to keep, if any.
+pub spec fn follows_rules(timers: [Timer], kept: [Timer?], limits: Limits) -> Bool {
+  timers.size == kept.size
+    and (every timer in timers { limits.min.tenths <= timer.tenths <= limits.max.tenths })
+    and (every at in 0..timers.size {
+      every above in 0..at { timers[at].tenths <= timers[above].tenths }
+    })
+    and (every at in 0..kept.size {
+      if kept[at] is some(timer) { timers[at] == timer }
+    })
+}
+
+// Gives each route the longest timer that the rules allow it.
+pub fn longest_timers(kept: [Timer?], limits: Limits) -> List<Timer> {
+  claim if succeeds { follows_rules(result, kept, limits) }
+  claim if fails {
+    every timers: List<Timer> { not follows_rules(timers, kept, limits) }
+  }
+
+  var longest = List<Timer>(), ceiling = limits.max, last_kept: Size? = none
+  for at, item in kept {
+    invariant follows_rules(longest, kept[..at], limits) and limits.allows(ceiling)
+    invariant every timer in longest { ceiling.tenths <= timer.tenths }
+    invariant match last_kept {
+      some(above) => above < at and kept[above] == some(ceiling)
+      none => ceiling == limits.max
+    }
+
+    if item is some(timer) {
+      if not limits.allows(timer) { fail Conflict.outside_limits(at) }
+      if last_kept is some(above) and timer.tenths > ceiling.tenths {
+        fail Conflict.out_of_order(above, at)
+      }
+
+      ceiling = timer
+      last_kept = at
+    }
+
+    longest.push(ceiling)
+  }
+
+  longest
+}
