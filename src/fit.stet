@@ -1,0 +1,87 @@
+// Fits a route's delays by maximum likelihood.
+//
+// A route answers some share of its calls, after a lognormal delay, and never answers the rest.
+// The records can't show delays past the cutoff at which the network gave up, so a failure is
+// either a call that would never be answered or one that would have been answered late.
+import extra/dual { Elementary }
+import ./delay { Delay }
+import ./newton
+
+// `log_median` and `spread` are the mean and the deviation of the delay's logarithm, in seconds.
+pub data Fit { answer_share: F64, log_median: F64, spread: F64 }
+
+// A delay of zero has no logarithm, and one near zero would outweigh hundreds of ordinary ones.
+// No timer can tell apart delays under half a tenth of a second, so the fit doesn't either.
+const min_seconds = 0.05
+
+// Equal delays would fit a spread of zero. With this floor on the sum of squared deviations, one
+// delay gives a spread of 0.5, and the spread narrows as more of them agree.
+const min_squared_deviations = 0.25
+
+// The cutoff is `timer`, or the longest delay if the records show that calls were held longer.
+pub fn fit(delays: [Delay], failures: Size, timer: F64) -> Fit {
+  require not delays.is_empty()
+
+  logs = delays.map(delay => max(delay.seconds(), min_seconds).ln())
+  count = F64(logs.size)
+  mean = logs.sum() / count
+  deviation = (max(logs.sum(log => (log - mean).powi(2)), min_squared_deviations) / count).sqrt()
+  log_cutoff = max(timer.ln(), logs.max() else panic("there's a delay"))
+
+  sample = Sample { cutoff: (log_cutoff - mean) / deviation, failures: F64(failures) / count }
+  best = sample.likeliest() else panic("the likelihood has a maximum")
+  Fit {
+    answer_share: sample.answer_share(best),
+    log_median: mean + deviation * best.x,
+    spread: deviation * best.y.exp(),
+  }
+}
+
+// All that the likelihood needs of the records, once the logarithms of the delays are scaled to
+// mean 0 and deviation 1. `cutoff` is on that scale, and `failures` is the number per answer.
+data Sample { cutoff: F64, failures: F64 }
+
+fn Sample.answered_share(self) -> F64 { 1.0 / (1.0 + @failures) }
+
+// Returns the mean as x and the logarithm of the deviation as y, on the sample's scale.
+fn Sample.likeliest(self) -> newton.Point? {
+  newton.maximize((x, y) => @log_likelihood(x, y), newton.Point { x: 0.0, y: 0.0 })
+}
+
+// The likeliest share is the one that predicts as many answers by the cutoff as were seen, or else
+// all calls, if even that predicts too few.
+fn Sample.answer_share(self, point: newton.Point) -> F64 {
+  min(@answered_share() / normal_cdf((@cutoff - point.x) / point.y.exp()), 1.0)
+}
+
+// The log-likelihood per answer, less a constant, with the share set as in `answer_share`.
+fn Sample.log_likelihood<T: Elementary>(self, mean: T, log_deviation: T) -> T {
+  deviation = log_deviation.exp()
+  of_delays = -log_deviation - (mean * mean + 1.0) / (2.0 * deviation * deviation)
+  if @failures == 0.0 { return of_delays }
+
+  in_time = normal_cdf((@cutoff - mean) / deviation)
+  answered = @answered_share()
+  if in_time.real() > answered {
+    of_delays - (in_time / answered).ln() + @failures * (-answered).log1p()
+  } else {
+    of_delays + @failures * (-in_time).log1p()
+  }
+}
+
+fn normal_cdf<T: Elementary>(z: T) -> T { 0.5 * (-z * 0.5.sqrt()).erfc() }
+
+pub fn Fit.median(self) -> F64 { @log_median.exp() }
+
+// The chance that the route answers within `timer` seconds.
+pub fn Fit.answer_chance(self, timer: F64) -> F64 { @answer_share * normal_cdf(@z_score(timer)) }
+
+// The mean seconds that a call spends on the route, until it's answered or the timer runs out.
+pub fn Fit.mean_wait(self, timer: F64) -> F64 {
+  // This product is taken in logarithms, since with a wide spread its first factor overflows.
+  log_mean = @log_median + @spread * @spread / 2.0
+  until_answer = (log_mean + normal_cdf(@z_score(timer) - @spread).ln()).exp()
+  @answer_share * until_answer + (1.0 - @answer_chance(timer)) * timer
+}
+
+fn Fit.z_score(self, seconds: F64) -> F64 { (seconds.ln() - @log_median) / @spread }

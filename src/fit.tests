@@ -1,0 +1,104 @@
+import random
+
+// Draws the records that a network with this timer would keep of a route.
+fn draw(truth: Fit, calls: Size, timer: F64, seed: Int) -> (List<Delay>, Size) {
+  var rng = random.new(seed), delays = List<Delay>()
+  for _ in 0..calls {
+    seconds = (truth.log_median + truth.spread * rng.normal()).exp()
+    if rng.chance(truth.answer_share) and seconds <= timer {
+      delays.push(Delay { ms: (seconds * 1000.0).round().to_int() else panic("it's small") })
+    }
+  }
+
+  failures = calls - delays.size
+  (delays, failures)
+}
+
+// The likelihood as a textbook gives it, one record at a time.
+fn plain_log_likelihood(model: Fit, delays: [Delay], failures: Size, timer: F64) -> F64 {
+  in_time = 0.5 * (1.0 + ((timer.ln() - model.log_median) / model.spread / 2.0.sqrt()).erf())
+  F64(failures) * (1.0 - model.answer_share * in_time).ln() + delays.sum(delay => {
+    z = (delay.seconds().ln() - model.log_median) / model.spread
+    (model.answer_share / (delay.seconds() * model.spread)).ln() - z * z / 2.0
+  })
+}
+
+const typical = Fit { answer_share: 0.9, log_median: 1.0, spread: 0.5 }
+
+test "with no failures, the fit is the mean and deviation of the logarithms" {
+  found = fit([Delay { ms: 1000 }, Delay { ms: 4000 }], 0, 5.0)
+  expect found.answer_share == 1.0
+  expect (found.median() - 2.0).abs() < 1e-12 and (found.spread - 2.0.ln()).abs() < 1e-12
+}
+
+test "it recovers a route, even from records that a short timer cut off" {
+  timer = each(4.0, 30.0)
+  (delays, failures) = draw(typical, 50_000, timer, 1)
+  found = fit(delays, failures, timer)
+  expect (found.answer_share - 0.9).abs() < 0.02
+  expect (found.log_median - 1.0).abs() < 0.02 and (found.spread - 0.5).abs() < 0.01
+}
+
+test "delays past the timer show that the failures were held that long too" {
+  (delays, failures) = draw(typical, 5000, 30.0, 2)
+  expect (fit(delays, failures, 2.0).answer_share - 0.9).abs() < 0.02
+}
+
+test "no model on a grid, or close by, is likelier than the fit" {
+  timer = each(2.0, 3.0, 6.0)
+  (delays, failures) = draw(typical, 80, timer, each(0..4))
+  found = fit(delays, failures, timer)
+  highest = plain_log_likelihood(found, delays, failures, timer)
+  for stride in [0.001, 0.2] {
+    for a in -4..=4 {
+      for b in -4..=4 {
+        for c in -4..=4 {
+          other = Fit {
+            answer_share: min(found.answer_share * (stride * F64(a)).exp(), 1.0),
+            log_median: found.log_median + stride * F64(b),
+            spread: found.spread * (stride * F64(c)).exp(),
+          }
+
+          expect plain_log_likelihood(other, delays, failures, timer) <= highest + 1e-9
+        }
+      }
+    }
+  }
+}
+
+test "Newton's method converges for any cutoff and any rate of failure" {
+  for step in 0..=120 {
+    cutoff = if step <= 100 { F64(step) / 20.0 } else { 5.0 * 2.0.powi(step - 100) }
+    for power in -90..=90 {
+      sample = Sample { cutoff, failures: 10.0.pow(F64(power) / 10.0) }
+      expect sample.likeliest() is not none
+    }
+  }
+}
+
+test "any records give chances and waits that make sense" (
+  first: Delay,
+  rest: List<Delay>,
+  failures: u32,
+  tenths: u16,
+) {
+  timer = (F64(tenths) + 1.0) / 10.0
+  found = fit([first] + rest, failures, timer)
+  expect 0.0 <= found.answer_chance(timer) <= 1.0
+  expect 0.0 < found.mean_wait(timer) <= timer * (1.0 + 1e-12)
+}
+
+test "equal delays, and delays of zero, can be fitted" {
+  expect (fit(List.filled(100, Delay { ms: 2000 }), 10, 8.0).median() - 2.0).abs() < 1e-9
+  expect fit(List.filled(100, Delay { ms: 0 }), 0, 8.0).answer_chance(0.1) > 0.999
+}
+
+test "the mean wait is the area under the chance of still waiting" {
+  timer = each(0.5, 3.0, 20.0)
+  var area = 0.0
+  for slice in 0..10_000 {
+    area += (1.0 - typical.answer_chance((F64(slice) + 0.5) * timer / 1e4)) * timer / 1e4
+  }
+
+  expect (typical.mean_wait(timer) - area).abs() < 1e-6
+}
