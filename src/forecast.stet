@@ -1,0 +1,47 @@
+// Predicts how long calls take to set up with a given set of timers.
+import ./delay { Delay }
+import ./fit { Fit }
+import ./timer { Timer }
+
+// How a route treats calls. One that has no fit is taken to repeat its records.
+pub type Model = fitted(Fit) | recorded(delays: List<Delay>, failures: Size)
+
+// What happens to the calls that reach a route: the share that it answers, and the mean seconds
+// that they spend on it.
+pub data Attempt { answered: F64, wait: F64 }
+
+pub fn Model.attempt(self, timer: Timer) -> Attempt {
+  limit = timer.seconds()
+  match self {
+    :fitted(curve) => Attempt { answered: curve.answer_chance(limit), wait: curve.mean_wait(limit) }
+    :recorded(delays, failures) => {
+      // One more failure is counted, so that a few lucky records don't make a route look perfect,
+      // and a route with no records isn't relied on at all.
+      calls = F64(delays.size + failures + 1)
+      in_time = delays.map(delay => delay.seconds()).filter(seconds => seconds <= limit)
+      answered = F64(in_time.size) / calls
+      Attempt { answered, wait: in_time.sum() / calls + (1.0 - answered) * limit }
+    }
+  }
+}
+
+// `setup` is the mean seconds from dialing until a route answers, and is infinite if none ever
+// does. `unanswered` is the share of dials that go through every route without an answer.
+pub data Forecast { setup: F64, unanswered: F64 }
+
+// A caller whom no route answers dials again after `redial` seconds, from the top.
+pub fn forecast(models: [Model], timers: [Timer], redial: F64) -> Forecast {
+  require models.size == timers.size
+
+  // The answered share has its own sum, since 1 - unanswered would round a tiny one to zero.
+  var wait = 0.0, answered = 0.0, unanswered = 1.0
+  for at, model in models {
+    attempt = model.attempt(timers[at])
+    wait += unanswered * attempt.wait
+    answered += unanswered * attempt.answered
+    unanswered *= 1.0 - attempt.answered
+  }
+
+  // A call takes 1 / answered dials on average.
+  Forecast { setup: (wait + unanswered * redial) / answered, unanswered }
+}

@@ -1,0 +1,48 @@
+import random
+
+test "a route without a fit repeats its records, and one more failure" {
+  model = Model.recorded([Delay { ms: 1000 }, Delay { ms: 4000 }, Delay { ms: 4001 }], 0)
+  expect model.attempt(Timer { tenths: 40 }) == Attempt { answered: 0.5, wait: 3.25 }
+}
+
+test "a call that no route answers is dialed again" {
+  // Half the dials take 1s and are answered. The others take 4s, and a pause of 10s.
+  model = Model.recorded([Delay { ms: 1000 }], 0)
+  expect forecast([model], [Timer { tenths: 40 }], 10.0)
+    == Forecast { setup: 15.0, unanswered: 0.5 }
+}
+
+test "dropping every call isn't fast" {
+  expect forecast([:recorded([], each(0, 50))], [Timer { tenths: 1 }], 0.0)
+    == Forecast { setup: F64.infinity(), unanswered: 1.0 }
+}
+
+// Plays out one call, redials included, and returns its seconds.
+fn place_call(edit rng: random.Rng, routes: [Fit], timers: [Timer], redial: F64) -> F64 {
+  var elapsed = 0.0
+  loop {
+    for at, route in routes {
+      seconds = (route.log_median + route.spread * rng.normal()).exp()
+      if rng.chance(route.answer_share) and seconds <= timers[at].seconds() {
+        return elapsed + seconds
+      }
+
+      elapsed += timers[at].seconds()
+    }
+
+    elapsed += redial
+  }
+}
+
+test "the forecast matches simulated calls" {
+  routes = [
+    Fit { answer_share: 0.8, log_median: 1.0, spread: 0.5 },
+    Fit { answer_share: 0.6, log_median: 0.5, spread: 0.9 },
+  ]
+  timers = [Timer { tenths: 40 }, Timer { tenths: 25 }]
+  var rng = random.new(1), total = 0.0
+  for _ in 0..200_000 { total += place_call(edit rng, routes, timers, 10.0) }
+
+  expected = forecast(routes.map(route => Model.fitted(route)), timers, 10.0).setup
+  expect (total / 200_000.0 / expected - 1.0).abs() < 0.01
+}
