@@ -1,0 +1,111 @@
+// Finds the timers with the least expected setup time, among all that the rules allow.
+//
+// The search is over whole tenths from the start. Rounding and reordering the best unconstrained
+// timers afterward would be simpler, but wouldn't give the best of those that are allowed.
+import ./forecast { Model }
+import ./timer { Limits, Timer, follows_rules }
+
+pub fn best_timers(models: [Model], kept: [Timer?], limits: Limits, redial: F64) -> List<Timer> {
+  require models.size == kept.size
+  claim if succeeds { follows_rules(result, kept, limits) }
+  claim if fails {
+    every timers: List<Timer> { not follows_rules(timers, kept, limits) }
+  }
+
+  // The longest timers answer the most calls, so if any timers have a finite setup time, they do.
+  longest = timer.longest_timers(kept, limits)
+  var best = cheapest_dial(models, kept, limits, redial)
+  if setup(models, longest, redial) < setup(models, best, redial) { best = longest }
+
+  // An unanswered dial costs the pause and then a whole new setup, which depends on the timers
+  // too. So this prices it by the best timers so far, and chooses again until nothing is gained,
+  // which only happens at the minimum (Dinkelbach's method).
+  loop {
+    invariant follows_rules(best, kept, limits)
+
+    best_setup = setup(models, best, redial)
+    if best_setup == F64.infinity() { return best }
+    next = cheapest_dial(models, kept, limits, redial + best_setup)
+    if not (setup(models, next, redial) < best_setup) { return best }
+    best = next
+  }
+}
+
+fn setup(models: [Model], timers: [Timer], redial: F64) -> F64 {
+  forecast.forecast(models, timers, redial).setup
+}
+
+// A timer for one route, and the mean seconds that a call costs from when it reaches that route,
+// if the routes below have the best timers that are no longer than this one.
+data Choice { timer: Timer, cost: F64 }
+
+spec fn are_allowed(choices: [Choice], kept: Timer?, limits: Limits) -> Bool {
+  every choice in choices {
+    limits.allows(choice.timer) and if kept is some(timer) { choice.timer == timer }
+  }
+}
+
+// Returns the timers that minimise the mean cost of one dial, where a dial that no route answers
+// costs `penalty` seconds more. The kept timers must not conflict.
+fn cheapest_dial(models: [Model], kept: [Timer?], limits: Limits, penalty: F64) -> List<Timer> {
+  require models.size == kept.size
+  claim follows_rules(result, kept, limits)
+
+  var choices = List.filled(kept.size, List<Choice>())
+  var below: List<Choice> = [Choice { timer: limits.min, cost: penalty }]
+  for at in reverse 0..kept.size {
+    invariant choices.size == kept.size
+    invariant every done in at..kept.size { are_allowed(choices[done], kept[done], limits) }
+
+    below = route_choices(models[at], kept[at], limits, below)
+    choices[at] = below
+  }
+
+  var timers = List<Timer>(), ceiling = limits.max
+  for at in 0..kept.size {
+    invariant follows_rules(timers, kept[..at], limits)
+    invariant every above in timers { ceiling.tenths <= above.tenths }
+
+    ceiling = cheapest_within(choices[at], ceiling).timer
+    timers.push(ceiling)
+  }
+
+  timers
+}
+
+// Lists each timer for a route that's cheaper than all shorter ones, shortest first. `below` is
+// that list for the next route down.
+fn route_choices(model: Model, kept: Timer?, limits: Limits, below: [Choice]) -> List<Choice> {
+  require not below.is_empty() and limits.allows(kept else below[0].timer)
+  claim are_allowed(result, kept, limits)
+
+  shortest = kept else below[0].timer
+  longest = kept else limits.max
+  least_onward_cost = (1.0 - model.attempt(longest).answered) * below[below.size - 1].cost
+
+  var choices = List<Choice>(), least_cost = F64.infinity()
+  for tenths in shortest.tenths..=longest.tenths {
+    invariant are_allowed(choices, kept, limits)
+
+    candidate = Timer { tenths }
+    attempt = model.attempt(candidate)
+    cost = attempt.wait + (1.0 - attempt.answered) * cheapest_within(below, candidate).cost
+    if choices.is_empty() or cost < least_cost {
+      choices.push(Choice { timer: candidate, cost })
+      least_cost = cost
+    }
+
+    // The wait only grows, so no longer timer can be cheaper. This keeps a huge maximum quick.
+    if attempt.wait + least_onward_cost >= least_cost { break }
+  }
+
+  choices
+}
+
+fn cheapest_within(choices: [Choice], ceiling: Timer) -> Choice {
+  claim result.timer.tenths <= ceiling.tenths
+  claim any choice in choices { choice.timer == result.timer }
+
+  count = choices.partition_point(choice => choice.timer.tenths <= ceiling.tenths)
+  choices.get(count - 1) else panic("the kept timers leave room for every route")
+}

@@ -1,0 +1,83 @@
+import ./delay { Delay }
+import ./fit { Fit }
+
+type Digit = Int where 0 <= it <= 9
+
+// A route whose delays are around a second, so that a dozen timers span them.
+data SmallRoute { share: Digit, median: Digit, spread: Digit, kept: Digit? }
+
+fn SmallRoute.model(self) -> Model {
+  if @share == 0 { return :recorded([], 40) }
+  if @kept is not none { return :recorded([Delay { ms: 100 * @median }], @spread) }
+  fitted(F64(@share + 1) / 10.0, F64(@median + 1) / 8.0, F64(@spread + 1) / 10.0)
+}
+
+fn fitted(answer_share: F64, median: F64, spread: F64) -> Model {
+  :fitted(Fit { answer_share, log_median: median.ln(), spread })
+}
+
+fn between(low: Int, high: Int) -> Limits {
+  Limits { min: Timer { tenths: low }, max: Timer { tenths: high } }
+}
+
+// Lists every set of timers that the spec allows.
+fn all_allowed(kept: [Timer?], low: Int, high: Int) -> List<List<Timer>> {
+  if kept.is_empty() { return [List<Timer>()] }
+  var found = List<List<Timer>>()
+  for tenths in low..=high {
+    if kept[0] is some(timer) and timer.tenths != tenths { continue }
+    for rest in all_allowed(kept[1..], low, tenths) { found.push([Timer { tenths }] + rest) }
+  }
+
+  found
+}
+
+fn expect_best(models: [Model], kept: [Timer?], low: Int, high: Int, redial: F64) {
+  allowed = all_allowed(kept, low, high)
+  if allowed.is_empty() {
+    expect best_timers(models, kept, between(low, high), redial) fails _
+    return
+  }
+
+  found = best_timers(models, kept, between(low, high), redial)
+  expect allowed.has(found)
+  found_setup = setup(models, found, redial)
+  for timers in allowed {
+    expect found_setup <= setup(models, timers, redial) * (1.0 + 1e-9)
+  }
+}
+
+type SmallNetwork = List<SmallRoute> where 1 <= it.size <= 4
+
+test "no allowed timers are faster, on any small network" (
+  routes: SmallNetwork,
+  low: Digit,
+  width: Digit,
+  redial: Digit,
+) {
+  kept = routes.map(route => route.kept.map(tenths => Timer { tenths: tenths + 1 }))
+  expect_best(routes.map(route => route.model()), kept, low + 1, low + 1 + width, F64(redial))
+}
+
+test "no allowed timers are faster, where a slow backup needs more time than the first route" {
+  models = [fitted(0.7, 0.8, 0.3), fitted(0.5, 1.5, 0.8), fitted(0.98, 3.0, 0.3)]
+  expect_best(models, [none, each(none, some(Timer { tenths: 35 })), none], 5, 60, each(0.0, 10.0))
+}
+
+test "a lone route isn't cut short, even if redialing is free" {
+  [found] = best_timers([fitted(0.9, 3.0, 0.2)], [none], between(1, 300), 0.0)
+    else panic("there's one route")
+  expect found.tenths > 40
+}
+
+test "routes that never answer get the shortest timers" {
+  dead = Model.recorded([], 40)
+  expect best_timers([dead, dead], [none, none], between(10, 300), 10.0)
+    == [Timer { tenths: 10 }, Timer { tenths: 10 }]
+}
+
+test "a huge maximum changes nothing, and isn't searched to its end" {
+  models = [fitted(each(0.9, 1.0), 2.0, each(0.3, 2.0)), fitted(1.0, 3.0, 0.4)]
+  expect best_timers(models, [none, none], between(10, Int.max_value() / 100), 10.0)
+    == best_timers(models, [none, none], between(10, 3000), 10.0)
+}
