@@ -3,7 +3,7 @@
 
 pub data Delay { ms: Int } where ms >= 0
 
-Delay is FromText {
+pub Delay is FromText {
   misfit = "must be a delay in whole milliseconds, such as 2.35s or 2350ms"
 
   fn read(text: Str) -> Delay? { parse(text) }

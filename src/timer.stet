@@ -3,7 +3,7 @@ import ./delay
 
 pub data Timer { tenths: Int } where tenths >= 1
 
-Timer is FromText {
+pub Timer is FromText {
   misfit = "must be a whole number of tenths of a second above zero, such as 4.5s"
 
   fn read(text: Str) -> Timer? { from_delay(try delay.parse(text)) }

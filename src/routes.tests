@@ -1,0 +1,37 @@
+fn read_both(records: Str) -> List<Route> {
+  var routes = read_routes("route,timer\nb,8s\na,4.5s\n")
+  add_records(edit routes, records)
+  routes
+}
+
+test "records go to their routes, which stay in priority order" {
+  expect read_both("route,delay\na,2.35s\nb,failed\na,900ms\na,failed\n") == [
+    Route { name: "b", timer: Timer { tenths: 80 }, failures: 1 },
+    Route {
+      name: "a",
+      timer: Timer { tenths: 45 },
+      delays: [Delay { ms: 2350 }, Delay { ms: 900 }],
+      failures: 1,
+    },
+  ]
+}
+
+test "an export may have other columns, quotes, spaces, blank lines and CR LF" {
+  expect read_both("\u{feff}id, delay, route\r\n\"1,2\", 2s ,\"a\"\r\n\r\n")
+    == read_both("route,delay\na,2s")
+}
+
+test "a bad record is rejected with its line" {
+  row = each("a,2.35", "a,", "a,-1s", "a,Failure", "c,2s", ",2s", "a", "a,2s,3s", "a,\"2s")
+  expect read_both("route,delay\na,1s\n{row}\n") fails InvalidInput { line: some(3), .. }
+}
+
+test "a bad route is rejected with its line" {
+  row = each("a,3s", "b,4.25s", "b,0s", "b,failed", " ,3s")
+  expect read_routes("route,timer\na,4s\n{row}\n") fails InvalidInput { line: some(3), .. }
+}
+
+test "a file needs its header, and there has to be a route" {
+  expect read_both(each("", "a,2s\n", "route,timer\n")) fails InvalidInput { line: none, .. }
+  expect read_routes(each("", "route,timer\n")) fails InvalidInput { line: none, .. }
+}
