@@ -1,0 +1,52 @@
+// Goes from routes and their records to new timers.
+import ./delay { Delay }
+import ./fit
+import ./forecast { Forecast, Model }
+import ./routes { Route }
+import ./search
+import ./timer { Limits, Timer, follows_rules }
+
+pub data Settings { limits: Limits, min_records: Int, redial: Delay }
+
+// `models` and `timers` have an item for each route.
+pub data Tuning { models: List<Model>, timers: List<Timer>, before: Forecast, after: Forecast }
+
+pub fn keeps_timer(route: Route, settings: Settings) -> Bool {
+  route.record_count() < settings.min_records
+}
+
+// All that the spec demands of the new timers, in terms of the engineer's own input.
+spec fn is_acceptable(timers: [Timer], routes: [Route], settings: Settings) -> Bool {
+  timers.size == routes.size and every at in 0..routes.size {
+    settings.limits.min.tenths <= timers[at].tenths <= settings.limits.max.tenths
+      and (every above in 0..at { timers[at].tenths <= timers[above].tenths })
+      and if routes[at].delays.size + routes[at].failures < settings.min_records {
+        timers[at] == routes[at].timer
+      }
+  }
+}
+
+pub fn tune(routes: [Route], settings: Settings) -> Tuning {
+  claim if succeeds { is_acceptable(result.timers, routes, settings) }
+
+  // The engineer is never turned away while there's an acceptable answer.
+  claim if fails {
+    every timers: List<Timer> { not is_acceptable(timers, routes, settings) }
+  }
+
+  models = routes.map(route => model_of(route, settings))
+  kept = routes.map(route => if keeps_timer(route, settings) { some(route.timer) } else { none })
+  redial = settings.redial.seconds()
+  timers = search.best_timers(models, kept, settings.limits, redial)
+  before = forecast.forecast(models, routes.map(route => route.timer), redial)
+  after = forecast.forecast(models, timers, redial)
+  Tuning { models, timers, before, after }
+}
+
+fn model_of(route: Route, settings: Settings) -> Model {
+  if keeps_timer(route, settings) or route.delays.is_empty() {
+    :recorded(route.delays, route.failures)
+  } else {
+    :fitted(fit.fit(route.delays, route.failures, route.timer.seconds()))
+  }
+}

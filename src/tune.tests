@@ -1,0 +1,61 @@
+import random
+
+const settings = Settings {
+  limits: Limits { min: Timer { tenths: 10 }, max: Timer { tenths: 300 } },
+  min_records: 30,
+  redial: Delay { ms: 10_000 },
+}
+
+// A route that answers nine calls in ten, after about three seconds, as its timer let it be
+// recorded.
+fn route_with(calls: Size, tenths: Int) -> Route {
+  var rng = random.new(calls), route = Route { name: "a", timer: Timer { tenths } }
+  for _ in 0..calls {
+    ms = (3000.0 * (0.3 * rng.normal()).exp()).round().to_int() else panic("it's small")
+    if rng.chance(0.9) and ms <= 100 * tenths {
+      route.delays.push(Delay { ms })
+    } else {
+      route.failures += 1
+    }
+  }
+
+  route
+}
+
+test "a timer that's too long and one that's too short end up close together" {
+  from_long = tune([route_with(20_000, 200)], settings)
+  from_short = tune([route_with(20_000, 35)], settings)
+  expect 60 < from_long.timers[0].tenths < 90
+  expect (from_short.timers[0].tenths - from_long.timers[0].tenths).abs() <= 10
+  expect from_long.after.setup < from_long.before.setup
+  expect from_short.after.unanswered < from_short.before.unanswered / 2.0
+}
+
+test "a route is tuned once it has the minimum of records, counting failures" {
+  expect tune([route_with(29, 200)], settings).timers[0].tenths == 200
+  expect tune([route_with(30, 200)], settings).timers[0].tenths < 200
+  dead = Route { name: "a", timer: Timer { tenths: 200 }, failures: 30 }
+  expect tune([dead], settings).timers[0].tenths == 10
+}
+
+test "a kept timer bounds the routes above and below it" {
+  expect tune([route_with(500, 200), route_with(3, 150)], settings).timers[0].tenths == 150
+  expect tune([route_with(3, 40), route_with(500, 200)], settings).timers[1].tenths == 40
+}
+
+type Tenths = Int where 10 <= it <= 300
+
+test "timers that already follow the rules are never made slower" (
+  histories: List<(List<u16>, u8, Tenths)>,
+  min_records: u8,
+) {
+  routes = histories.sorted_by(history => -history.2).map(((delays, failures, tenths)) => Route {
+    name: "a",
+    timer: Timer { tenths },
+    delays: delays.map(ms => Delay { ms }),
+    failures,
+  })
+
+  tuning = tune(routes, Settings { ..settings, min_records })
+  expect tuning.after.setup <= tuning.before.setup * (1.0 + 1e-9)
+}
