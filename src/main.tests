@@ -1,0 +1,105 @@
+// These tests run the real main on a simulated machine.
+import server/scenarios { CommandResult, run_command, write_file }
+
+const example_routes: [u8] = embed "../examples/routes.csv"
+const example_records: [u8] = embed "../examples/records.csv"
+
+fn with_example(scene: fn()) {
+  scenarios.run(main, autostart: false, () => {
+    write_file("routes", example_routes)
+    write_file("records", example_records)
+    scene()
+  })
+}
+
+fn refusal(exit_code: u8, message: Str) -> CommandResult {
+  CommandResult { exit_code, stderr: "failover-tuner: {message}\n" }
+}
+
+test "the example in README.md" with scenarios {
+  expected = """
+    route     records  failed  median  spread  before  after
+    northtel      120      16  2.138s    0.34   12.0s   4.4s
+    bluewave       60      15  2.704s    0.34   12.0s   4.4s
+    citylink       40       9  3.249s    0.24    4.0s   4.4s  extrapolated: longer than any recorded delay
+    satcom          6       1       -       -    4.0s   4.0s  kept: fewer than 30 records
+
+    Expected setup time: 4.414s before, 3.213s after
+    Dials that no route answers: 0.21% before, 0.18% after
+
+    """
+  with_example(() => {
+    expect run_command("routes records") == CommandResult { stdout: expected }
+  })
+}
+
+test "the report explains routes that never answered or have no records" with scenarios {
+  expected = """
+    route  records  failed  median  spread  before  after
+    new          0       0       -       -    9.0s   9.0s  kept: fewer than 2 records
+    dead         2       2       -       -    8.0s   1.5s  never answered
+
+    Expected setup time: unknown before, unknown after
+    Dials that no route answers: 100.00% before, 100.00% after
+    By these records, no route would answer within any timers that are allowed.
+
+    """
+  with_example(() => {
+    write_file("routes", "route,timer\nnew,9s\ndead,8s\n")
+    records = "route,delay\ndead,failed\ndead,failed\n"
+    expect run_command("routes - --min-records 2 --min 1.5s", input: records)
+      == CommandResult { stdout: expected }
+  })
+}
+
+test "the report says why the new timers are slower" with scenarios {
+  with_example(() => {
+    expect run_command("routes records --max 2s --min-records 5").stdout.ends_with(
+      "The current timers are faster, but break the limits or increase down the order.\n"
+    )
+  })
+}
+
+test "the pause before a redial counts toward the setup time" with scenarios {
+  with_example(() => {
+    write_file("routes", "route,timer\na,4s\n")
+    expect run_command("routes - --redial 2.5s", input: "route,delay\na,1s\n").stdout
+      .contains("Expected setup time: 7.500s before, 7.500s after")
+  })
+}
+
+test "no timers are printed if the kept ones break a rule" with scenarios {
+  preface = "no timers meet the rules: with too few records,"
+  with_example(() => {
+    expect run_command("routes records --min 5s")
+      == refusal(1, "{preface} \"satcom\" has to keep 4.0s, which is outside 5.0s to 30.0s")
+    write_file("routes", "route,timer\na,3s\nb,4s\n")
+    expect run_command("routes -", input: "route,delay\n") == refusal(
+      1,
+      "{preface} \"a\" has to keep 3.0s, and below it \"b\" has to keep 4.0s, which is longer",
+    )
+  })
+}
+
+test "wrong input is named, with its line" with scenarios {
+  with_example(() => {
+    expect run_command("routes x") == refusal(2, "\"x\": no such file or folder")
+    expect run_command("records routes")
+      == refusal(2, "records: the header has no \"timer\" column")
+    expect run_command("routes -", input: "route,delay\nsatcom,soon\n") == refusal(
+      2,
+      "standard input:2: \"soon\" isn't a delay: expected whole milliseconds, such as 2.35s, or failed",
+    )
+    write_file("records", [u8(0xff)])
+    expect run_command("routes records") == refusal(2, "records: the text isn't UTF-8")
+  })
+}
+
+test "a wrong option is rejected" with scenarios {
+  option = each("--min 1.25s", "--min 0s", "--min 31s", "--max 5", "--redial x", "--min-records 0")
+  with_example(() => {
+    outcome = run_command("routes records {option}")
+    expect outcome.exit_code == 2 and outcome.stdout == ""
+    expect outcome.stderr.starts_with("failover-tuner: {option.cut(' ').0}")
+  })
+}
