@@ -13,3 +13,17 @@
 5. No other timers that meet rules 1 to 3 set up calls faster, going by the fitted delays.
 6. I'm only refused timers when none could meet rules 1 to 3.
 7. Dropping calls never counts as setting them up quickly.
+
+## Other rules
+- Current timers, `--min` and `--max` have to be whole tenths above zero too. Others are rejected, and not rounded.
+- A bad row stops the run with its line number. That includes a blank delay, a route listed twice, and a record for a route that isn't listed.
+- Route names and the word `failed` are case-sensitive. Spaces around a cell are ignored.
+- A delay needs its unit, and a digit on each side of any point. Only seconds may have a point, and digits past the third have to be zeros.
+- Failures count toward the minimum of records.
+- A route that keeps its timer isn't fitted. The expected times take it to repeat its records and one more failure, so a route with no records counts as never answering.
+- A route with enough records and no answers gets the shortest timer that the order allows.
+- If a route has a recorded delay longer than its current timer, its failures count as silence for as long as its longest delay.
+- The fit counts a delay under 50 ms as 50 ms. The spread is at least 0.5 divided by the square root of the number of answers, so equal delays can be fitted.
+- Of equally good timers for a route, the shortest is chosen.
+- If no route is expected to answer, the setup time is printed as `unknown`.
+- The new timers can be slower than current ones that break the limits or the order, and the report then says so.
