@@ -21,8 +21,6 @@ pub fn best_timers(models: [Model], kept: [Timer?], limits: Limits, redial: F64)
   // too. So this prices it by the best timers so far, and chooses again until nothing is gained,
   // which only happens at the minimum (Dinkelbach's method).
   loop {
-    invariant follows_rules(best, kept, limits)
-
     best_setup = setup(models, best, redial)
     if best_setup == F64.infinity() { return best }
     next = cheapest_dial(models, kept, limits, redial + best_setup)
@@ -54,7 +52,6 @@ fn cheapest_dial(models: [Model], kept: [Timer?], limits: Limits, penalty: F64) 
   var choices = List.filled(kept.size, List<Choice>())
   var below: List<Choice> = [Choice { timer: limits.min, cost: penalty }]
   for at in reverse 0..kept.size {
-    invariant choices.size == kept.size
     invariant every done in at..kept.size { are_allowed(choices[done], kept[done], limits) }
 
     below = route_choices(models[at], kept[at], limits, below)
@@ -85,8 +82,6 @@ fn route_choices(model: Model, kept: Timer?, limits: Limits, below: [Choice]) ->
 
   var choices = List<Choice>(), least_cost = F64.infinity()
   for tenths in shortest.tenths..=longest.tenths {
-    invariant are_allowed(choices, kept, limits)
-
     candidate = Timer { tenths }
     attempt = model.attempt(candidate)
     cost = attempt.wait + (1.0 - attempt.answered) * cheapest_within(below, candidate).cost

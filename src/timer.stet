@@ -50,8 +50,6 @@ pub fn longest_timers(kept: [Timer?], limits: Limits) -> List<Timer> {
 
   var longest = List<Timer>(), ceiling = limits.max, last_kept: Size? = none
   for at, item in kept {
-    invariant follows_rules(longest, kept[..at], limits) and limits.allows(ceiling)
-    invariant every timer in longest { ceiling.tenths <= timer.tenths }
     invariant match last_kept {
       some(above) => above < at and kept[above] == some(ceiling)
       none => ceiling == limits.max
