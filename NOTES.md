@@ -21,7 +21,7 @@
 - A delay needs its unit, and a digit on each side of any point. Only seconds may have a point, and digits past the third have to be zeros.
 - Failures count toward the minimum of records.
 - A route that keeps its timer isn't fitted. The expected times take it to repeat its records and one more failure, so a route with no records counts as never answering.
-- A route with enough records and no answers gets the shortest timer that the order allows.
+- A route with enough records and no answers gets the same timer as the route below it, or the minimum if it's last.
 - If a route has a recorded delay longer than its current timer, its failures count as silence for as long as its longest delay.
 - The fit counts a delay under 50 ms as 50 ms. The spread is at least 0.5 divided by the square root of the number of answers, so equal delays can be fitted.
 - Of equally good timers for a route, the shortest is chosen.

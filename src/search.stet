@@ -5,6 +5,8 @@
 import ./forecast { Model }
 import ./timer { Limits, Timer, follows_rules }
 
+const rounding_error = 1e-12
+
 pub fn best_timers(models: [Model], kept: [Timer?], limits: Limits, redial: F64) -> List<Timer> {
   require models.size == kept.size
   claim if succeeds { follows_rules(result, kept, limits) }
@@ -24,8 +26,11 @@ pub fn best_timers(models: [Model], kept: [Timer?], limits: Limits, redial: F64)
     best_setup = setup(models, best, redial)
     if best_setup == F64.infinity() { return best }
     next = cheapest_dial(models, kept, limits, redial + best_setup)
-    if not (setup(models, next, redial) < best_setup) { return best }
-    best = next
+    next_setup = setup(models, next, redial)
+
+    // A tie goes to the newer timers, which are also the best for routes that calls rarely reach.
+    if next_setup <= best_setup * (1.0 + rounding_error) { best = next }
+    if not (next_setup < best_setup) { return best }
   }
 }
 

@@ -81,3 +81,9 @@ test "a huge maximum changes nothing, and isn't searched to its end" {
   expect best_timers(models, [none, none], between(10, Int.max_value() / 100), 10.0)
     == best_timers(models, [none, none], between(10, 3000), 10.0)
 }
+
+test "a backup that's almost never reached isn't left at the maximum" {
+  models = [fitted(1.0, 2.0, 0.1), Model.recorded([], 40)]
+  found = best_timers(models, [none, none], between(10, 300), each(0.0, 10.0))
+  expect found[0].tenths < 50 and found[1].tenths == 10
+}
