@@ -2,7 +2,7 @@
 //
 // The search is over whole tenths from the start. Rounding and reordering the best unconstrained
 // timers afterward would be simpler, but wouldn't give the best of those that are allowed.
-import ./forecast { Model }
+import ./forecast { Attempt, Model }
 import ./timer { Limits, Timer, follows_rules }
 
 const rounding_error = 1e-12
@@ -40,6 +40,10 @@ fn setup(models: [Model], timers: [Timer], redial: F64) -> F64 {
 
 // A timer for one route, and the mean seconds that a call costs from when it reaches that route,
 // if the routes below have the best timers that are no longer than this one.
+//
+// The cost credits the penalty to each answer, rather than charging it to each dial that gets none.
+// That ranks timers the same, but where answers are very rare the penalty is huge, and charging it
+// in full would round the waits away.
 data Choice { timer: Timer, cost: F64 }
 
 spec fn are_allowed(choices: [Choice], kept: Timer?, limits: Limits) -> Bool {
@@ -55,11 +59,11 @@ fn cheapest_dial(models: [Model], kept: [Timer?], limits: Limits, penalty: F64) 
   claim follows_rules(result, kept, limits)
 
   var choices = List.filled(kept.size, List<Choice>())
-  var below: List<Choice> = [Choice { timer: limits.min, cost: penalty }]
+  var below: List<Choice> = [Choice { timer: limits.min, cost: 0.0 }]
   for at in reverse 0..kept.size {
     invariant every done in at..kept.size { are_allowed(choices[done], kept[done], limits) }
 
-    below = route_choices(models[at], kept[at], limits, below)
+    below = route_choices(models[at], kept[at], limits, penalty, below)
     choices[at] = below
   }
 
@@ -77,19 +81,25 @@ fn cheapest_dial(models: [Model], kept: [Timer?], limits: Limits, penalty: F64) 
 
 // Lists each timer for a route that's cheaper than all shorter ones, shortest first. `below` is
 // that list for the next route down.
-fn route_choices(model: Model, kept: Timer?, limits: Limits, below: [Choice]) -> List<Choice> {
+fn route_choices(
+  model: Model,
+  kept: Timer?,
+  limits: Limits,
+  penalty: F64,
+  below: [Choice],
+) -> List<Choice> {
   require not below.is_empty() and limits.allows(kept else below[0].timer)
   claim are_allowed(result, kept, limits)
 
   shortest = kept else below[0].timer
   longest = kept else limits.max
-  least_onward_cost = (1.0 - model.attempt(longest).answered) * below[below.size - 1].cost
+  least_onward_cost = onward_cost(model.attempt(longest), penalty, below[below.size - 1])
 
   var choices = List<Choice>(), least_cost = F64.infinity()
   for tenths in shortest.tenths..=longest.tenths {
     candidate = Timer { tenths }
     attempt = model.attempt(candidate)
-    cost = attempt.wait + (1.0 - attempt.answered) * cheapest_within(below, candidate).cost
+    cost = attempt.wait + onward_cost(attempt, penalty, cheapest_within(below, candidate))
     if choices.is_empty() or cost < least_cost {
       choices.push(Choice { timer: candidate, cost })
       least_cost = cost
@@ -100,6 +110,12 @@ fn route_choices(model: Model, kept: Timer?, limits: Limits, below: [Choice]) ->
   }
 
   choices
+}
+
+// The part of a choice's cost that comes after its wait: an answer's credit, or else the next
+// route.
+fn onward_cost(attempt: Attempt, penalty: F64, next: Choice) -> F64 {
+  (1.0 - attempt.answered) * next.cost - attempt.answered * penalty
 }
 
 fn cheapest_within(choices: [Choice], ceiling: Timer) -> Choice {

@@ -87,3 +87,7 @@ test "a backup that's almost never reached isn't left at the maximum" {
   found = best_timers(models, [none, none], between(10, 300), each(0.0, 10.0))
   expect found[0].tenths < 50 and found[1].tenths == 10
 }
+
+test "no allowed timers are faster, where almost no call is answered in time" {
+  expect_best([fitted(0.2, 0.5, 0.1), Model.recorded([], 40)], [none, none], 1, 2, 0.0)
+}

@@ -59,3 +59,11 @@ test "timers that already follow the rules are never made slower" (
   tuning = tune(routes, Settings { ..settings, min_records })
   expect tuning.after.setup <= tuning.before.setup * (1.0 + 1e-9)
 }
+
+test "timers aren't made slower where every delay is far above the maximum" {
+  dead = Route { name: "a", timer: Timer { tenths: 10 } }
+  delays = [Delay { ms: 64_722 }] + List.filled(18, Delay { ms: 64_851 })
+  slow = Route { name: "b", timer: Timer { tenths: 299 }, delays, failures: 153 }
+  tuning = tune([slow, dead], Settings { ..settings, min_records: 0 })
+  expect tuning.after.setup <= tuning.before.setup
+}
