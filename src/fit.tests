@@ -1,3 +1,4 @@
+import math
 import random
 
 // Draws the records that a network with this timer would keep of a route.
@@ -101,4 +102,30 @@ test "the mean wait is the area under the chance of still waiting" {
   }
 
   expect (typical.mean_wait(timer) - area).abs() < 1e-6
+}
+
+// Each of these used to panic, since the line search found nothing higher just short of the top.
+test "a route that almost never answers can be fitted" {
+  (ms, failures) = each((5882, 1286), (5915, 8172), (5930, 25_519))
+  found = fit([Delay { ms }], failures, 10.0)
+  expect found.answer_share > 0.99
+  expect (found.answer_chance(10.0) * F64(failures + 1) - 1.0).abs() < 1e-3
+}
+
+// The likelihood's curvature jumps where the answer share reaches 1. These samples have their
+// maximum on that seam or just beside it, which a plain sweep steps over.
+test "Newton's method converges where the likeliest share is just about all calls" {
+  for step in -65..=30 {
+    // The cutoff and the failures of a route that would answer every call, if cut off at `z`.
+    z = F64(step) / 10.0
+    hazard = (-z * z / 2.0).exp() / math.tau.sqrt() / normal_cdf(z)
+    cutoff = (z + hazard) / (1.0 - z * hazard - hazard * hazard).sqrt()
+    failures = 1.0 / normal_cdf(z) - 1.0
+    for power in 4..=24 {
+      for side in [-1.0, 1.0] {
+        sample = Sample { cutoff: cutoff + side * 10.0.pow(F64(-power) / 2.0), failures }
+        expect sample.likeliest() is not none
+      }
+    }
+  }
 }

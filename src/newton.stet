@@ -13,6 +13,11 @@ const max_halvings = 60
 // function's value for a line search to judge it.
 const negligible_gain = 1e-13
 
+// Where the curvature jumps just ahead, a step promises far more than there is to gain, and the
+// real gain can be lost in rounding. So if it promised less than this, and no part of it leads
+// higher, the top has been reached.
+const max_stalled_gain = 1e-6
+
 // The least curvature that a step may assume, which keeps it finite where the function is flat.
 const min_curvature = 1e-9
 
@@ -24,7 +29,8 @@ pub fn maximize(f: fn(Number, Number) -> Number, start: Point) -> Point? {
     step = newton_step(here)
     promised_gain = (here.v.d[0] * step.x + here.v.d[1] * step.y) / 2.0
     if promised_gain < negligible_gain { return point.moved(step, 1.0) }
-    point = try climb(f, point, step, here.real())
+    point = climb(f, point, step, here.real())
+      else return if promised_gain < max_stalled_gain { point } else { none }
   }
 
   none

@@ -30,3 +30,9 @@ test "it shortens a step that leaves the function's domain" {
 test "a function with no maximum gives none" {
   expect maximize((x, y) => x - y * y, origin) is none
 }
+
+test "a point that can't be climbed from isn't a maximum if it's steep, or not a number" {
+  expect maximize((x, y) => if x.real() > 0.0 { x - 9.0 } else { x - x * x - y * y }, origin)
+    is none
+  expect maximize((x, y) => (x - 1.0).ln() * x - y * y, origin) is none
+}
