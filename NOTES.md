@@ -24,6 +24,6 @@
 - A route with enough records and no answers gets the same timer as the route below it, or the minimum if it's last.
 - If a route has a recorded delay longer than its current timer, its failures count as silence for as long as its longest delay.
 - The fit counts a delay under 50 ms as 50 ms. The spread is at least 0.5 divided by the square root of the number of answers, so equal delays can be fitted.
-- Of equally good timers for a route, the shortest is chosen.
+- Of equally good timers for a route, the shortest is chosen. They're judged by the calls that reach that route, however few those are.
 - If no route is expected to answer, the setup time is printed as `unknown`.
 - The new timers can be slower than current ones that break the limits or the order, and the report then says so.

@@ -25,11 +25,13 @@ pub fn best_timers(models: [Model], kept: [Timer?], limits: Limits, redial: F64)
   loop {
     best_setup = setup(models, best, redial)
     if best_setup == F64.infinity() { return best }
-    next = cheapest_dial(models, kept, limits, redial + best_setup)
+    penalty = redial + best_setup
+    next = cheapest_dial(models, kept, limits, penalty)
     next_setup = setup(models, next, redial)
 
     // A tie goes to the newer timers, which are also the best for routes that calls rarely reach.
-    if next_setup <= best_setup * (1.0 + rounding_error) { best = next }
+    // They were chosen by costs that include the penalty, so their rounding grows with it.
+    if next_setup <= best_setup + penalty * rounding_error { best = next }
     if not (next_setup < best_setup) { return best }
   }
 }

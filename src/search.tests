@@ -44,7 +44,19 @@ fn expect_best(models: [Model], kept: [Timer?], low: Int, high: Int, redial: F64
   found_setup = setup(models, found, redial)
   for timers in allowed {
     expect found_setup <= setup(models, timers, redial) * (1.0 + 1e-9)
+    if shortened_route(found, timers) is some(at) {
+      // Equal setup times would show a tie only as far as rounding lets them, and not at all for a
+      // route that calls rarely reach. But time that buys no answer is never worth waiting.
+      expect models[at].attempt(timers[at]).answered < models[at].attempt(found[at]).answered
+      expect found_setup < F64.infinity()
+    }
   }
+}
+
+// The route that has a shorter timer in `other`, if that's the only difference.
+fn shortened_route(found: [Timer], other: [Timer]) -> Int? {
+  [at] = List.filled_by(found.size, at => at).filter(at => other[at] != found[at]) else return none
+  if other[at].tenths < found[at].tenths { at } else { none }
 }
 
 type SmallNetwork = List<SmallRoute> where 1 <= it.size <= 4
@@ -90,4 +102,19 @@ test "a backup that's almost never reached isn't left at the maximum" {
 
 test "no allowed timers are faster, where almost no call is answered in time" {
   expect_best([fitted(0.2, 0.5, 0.1), Model.recorded([], 40)], [none, none], 1, 2, 0.0)
+}
+
+test "of two timers that set up calls equally fast, the shorter is chosen" {
+  models = [Model.recorded([Delay { ms: 500 }, Delay { ms: 1500 }], 1)]
+  expect setup(models, [Timer { tenths: each(5, 15) }], 0.25) == 2.75
+  expect best_timers(models, [none], between(1, 30), 0.25) == [Timer { tenths: 5 }]
+  expect best_timers(models, [none], between(1, 30), 0.26) == [Timer { tenths: 15 }]
+}
+
+test "a tie isn't left at the maximum, however long the redial" {
+  redial = each(0.0, 10.0, 3600.0, 86_400.0, 1e6)
+  backup = fitted(0.85, 0.18, 0.03)
+  for ms in 50..=150 {
+    expect_best([fitted(1.0, F64(ms) / 1000.0, 0.22), backup], [none, none], 1, 12, redial)
+  }
 }
