@@ -29,13 +29,16 @@ pub fn fit(delays: [Delay], failures: Size, timer: F64) -> Fit {
   log_cutoff = max(timer.ln(), logs.max() else panic("there's a delay"))
 
   sample = Sample { cutoff: (log_cutoff - mean) / deviation, failures: F64(failures) / count }
-  best = sample.likeliest() else panic("the likelihood has a maximum")
+  best = sample.likeliest() else did_not_converge()
   Fit {
     answer_share: sample.answer_share(best),
     log_median: mean + deviation * best.x,
     spread: deviation * best.y.exp(),
   }
 }
+
+// This has a name so that a claim can allow this one panic and no other.
+fn did_not_converge() -> never { panic("the likelihood has a maximum") }
 
 // All that the likelihood needs of the records, once the logarithms of the delays are scaled to
 // mean 0 and deviation 1. `cutoff` is on that scale, and `failures` is the number per answer.

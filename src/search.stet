@@ -9,6 +9,8 @@ const rounding_error = 1e-12
 
 pub fn best_timers(models: [Model], kept: [Timer?], limits: Limits, redial: F64) -> List<Timer> {
   require models.size == kept.size
+  claim never panics
+  claim terminates
   claim if succeeds { follows_rules(result, kept, limits) }
   claim if fails {
     every timers: List<Timer> { not follows_rules(timers, kept, limits) }
@@ -22,18 +24,28 @@ pub fn best_timers(models: [Model], kept: [Timer?], limits: Limits, redial: F64)
   // An unanswered dial costs the pause and then a whole new setup, which depends on the timers
   // too. So this prices it by the best timers so far, and chooses again until nothing is gained,
   // which only happens at the minimum (Dinkelbach's method).
+  var best_setup = setup(models, best, redial)
+  if best_setup == F64.infinity() { return best }
   loop {
-    best_setup = setup(models, best, redial)
-    if best_setup == F64.infinity() { return best }
+    decreases rank(best_setup)
+
     penalty = redial + best_setup
     next = cheapest_dial(models, kept, limits, penalty)
     next_setup = setup(models, next, redial)
+    if not (next_setup < best_setup) {
+      // A tie goes to the newer timers, which are also the best for routes that calls rarely reach.
+      // They were chosen by costs that include the penalty, so their rounding grows with it.
+      return if next_setup <= best_setup + penalty * rounding_error { next } else { best }
+    }
 
-    // A tie goes to the newer timers, which are also the best for routes that calls rarely reach.
-    // They were chosen by costs that include the penalty, so their rounding grows with it.
-    if next_setup <= best_setup + penalty * rounding_error { best = next }
-    if not (next_setup < best_setup) { return best }
+    (best, best_setup) = (next, next_setup)
   }
+}
+
+// A float's place among all floats, from the lowest.
+spec fn rank(value: F64) -> Int {
+  bits = Int(value.bits())
+  if bits < 1 << 63 { (1 << 63) + bits } else { (1 << 64) - bits }
 }
 
 fn setup(models: [Model], timers: [Timer], redial: F64) -> F64 {
@@ -48,22 +60,55 @@ fn setup(models: [Model], timers: [Timer], redial: F64) -> F64 {
 // in full would round the waits away.
 data Choice { timer: Timer, cost: F64 }
 
+// The kept timers are within the limits, and don't increase down the order.
+spec fn can_be_kept(kept: [Timer?], limits: Limits) -> Bool {
+  every at in 0..kept.size {
+    if kept[at] is some(timer) {
+      limits.allows(timer) and every above in 0..at {
+        if kept[above] is some(higher) { timer.tenths <= higher.tenths }
+      }
+    }
+  }
+}
+
+spec fn starts_with_shortest(choices: [Choice], shortest: Timer) -> Bool {
+  choices.size > 0
+    and choices[0].timer == shortest
+    and every choice in choices { shortest.tenths <= choice.timer.tenths }
+}
+
 spec fn are_allowed(choices: [Choice], kept: Timer?, limits: Limits) -> Bool {
   every choice in choices {
     limits.allows(choice.timer) and if kept is some(timer) { choice.timer == timer }
   }
 }
 
+// The shortest timer that the route at `at` may have: the next kept one from there down, if any.
+spec fn shortest_allowed(kept: [Timer?], limits: Limits, at: Int) -> Timer {
+  decreases kept.size - at
+  claim result == limits.min or any below in max(at, 0)..kept.size { kept[below] == some(result) }
+
+  if not 0 <= at < kept.size { return limits.min }
+  kept[at] else shortest_allowed(kept, limits, at + 1)
+}
+
 // Returns the timers that minimise the mean cost of one dial, where a dial that no route answers
-// costs `penalty` seconds more. The kept timers must not conflict.
+// costs `penalty` seconds more.
 fn cheapest_dial(models: [Model], kept: [Timer?], limits: Limits, penalty: F64) -> List<Timer> {
   require models.size == kept.size
+  proved require can_be_kept(kept, limits)
+  claim never panics
   claim follows_rules(result, kept, limits)
 
   var choices = List.filled(kept.size, List<Choice>())
   var below: List<Choice> = [Choice { timer: limits.min, cost: 0.0 }]
   for at in reverse 0..kept.size {
     invariant every done in at..kept.size { are_allowed(choices[done], kept[done], limits) }
+    invariant every done in at..kept.size {
+      starts_with_shortest(choices[done], shortest_allowed(kept, limits, done))
+    }
+
+    invariant starts_with_shortest(below, shortest_allowed(kept, limits, at))
 
     below = route_choices(models[at], kept[at], limits, penalty, below)
     choices[at] = below
@@ -73,6 +118,7 @@ fn cheapest_dial(models: [Model], kept: [Timer?], limits: Limits, penalty: F64) 
   for at in 0..kept.size {
     invariant follows_rules(timers, kept[..at], limits)
     invariant every above in timers { ceiling.tenths <= above.tenths }
+    invariant shortest_allowed(kept, limits, at).tenths <= ceiling.tenths
 
     ceiling = cheapest_within(choices[at], ceiling).timer
     timers.push(ceiling)
@@ -91,7 +137,10 @@ fn route_choices(
   below: [Choice],
 ) -> List<Choice> {
   require not below.is_empty() and limits.allows(kept else below[0].timer)
+  proved require if kept is some(timer) { below[0].timer.tenths <= timer.tenths }
+  claim never panics
   claim are_allowed(result, kept, limits)
+  claim starts_with_shortest(result, kept else below[0].timer)
 
   shortest = kept else below[0].timer
   longest = kept else limits.max
@@ -121,9 +170,11 @@ fn onward_cost(attempt: Attempt, penalty: F64, next: Choice) -> F64 {
 }
 
 fn cheapest_within(choices: [Choice], ceiling: Timer) -> Choice {
+  proved require choices.size > 0 and choices[0].timer.tenths <= ceiling.tenths
+  claim never panics
   claim result.timer.tenths <= ceiling.tenths
   claim any choice in choices { choice.timer == result.timer }
 
   count = choices.partition_point(choice => choice.timer.tenths <= ceiling.tenths)
-  choices.get(count - 1) else panic("the kept timers leave room for every route")
+  choices[count - 1]
 }

@@ -34,6 +34,10 @@ pub fn tune(routes: [Route], settings: Settings) -> Tuning {
     every timers: List<Timer> { not is_acceptable(timers, routes, settings) }
   }
 
+  // Nor by a hang or a panic, unless Newton's method fails to fit a route.
+  claim never panics except [fit.did_not_converge]
+  claim terminates
+
   models = routes.map(route => model_of(route, settings))
   kept = routes.map(route => if keeps_timer(route, settings) { some(route.timer) } else { none })
   redial = settings.redial.seconds()
