@@ -6,7 +6,11 @@ pub data Delay { ms: Int } where ms >= 0
 pub Delay is FromText {
   misfit = "must be a delay in whole milliseconds, such as 2.35s or 2350ms"
 
-  fn read(text: Str) -> Delay? { parse(text) }
+  fn read(text: Str) -> Delay? {
+    claim result == parse(text)
+
+    parse(text)
+  }
 }
 
 spec fn is_digits(text: [u8]) -> Bool {
@@ -23,7 +27,7 @@ spec fn decimal_is(whole: [u8], fraction: [u8], ms: Int) -> Bool {
 }
 
 // Whether `text` is a way to write `ms` milliseconds: like 2350ms, like 2s or like 2.35s.
-spec fn spells(text: [u8], ms: Int) -> Bool {
+pub spec fn spells(text: [u8], ms: Int) -> Bool {
   if text.size < 2 or text[text.size - 1] != 's' { return false }
   end = text.size - 1
   if text[end - 1] == 'm' {

@@ -6,11 +6,38 @@ pub data Timer { tenths: Int } where tenths >= 1
 pub Timer is FromText {
   misfit = "must be a whole number of tenths of a second above zero, such as 4.5s"
 
-  fn read(text: Str) -> Timer? { from_delay(try delay.parse(text)) }
+  fn read(text: Str) -> Timer? {
+    // Nothing is rounded.
+    claim if result is some(timer) { delay.spells(text, 100 * timer.tenths) }
+
+    // Every whole number of tenths above zero is accepted, however it's written.
+    claim every length: delay.Delay {
+      if delay.spells(text, length.ms) and length.ms > 0 and length.ms % 100 == 0 {
+        result is some(timer) and 100 * timer.tenths == length.ms
+      }
+    }
+
+    from_delay(try delay.parse(text))
+  }
 }
 
 pub Timer is Shown {
-  fn text(self) -> Text { "{@tenths / 10}.{@tenths % 10}s" }
+  fn text(self) -> Text {
+    claim shows(result, self)
+
+    "{@tenths / 10}.{@tenths % 10}s"
+  }
+}
+
+// Whether `text` gives exactly the timer's length, in seconds with one digit after the point.
+pub spec fn shows(text: [u8], timer: Timer) -> Bool {
+  delay.spells(text, 100 * timer.tenths) and text.size >= 4 and text[text.size - 3] == '.'
+}
+
+// A printed timer can be pasted into the routes file.
+pub proof fn printed_timer_reads_back(timer: Timer) {
+  require 100 * timer.tenths <= Int.max_value()
+  claim Timer.read(timer.text()) == timer
 }
 
 fn from_delay(length: delay.Delay) -> Timer? {
