@@ -25,5 +25,6 @@
 - If a route has a recorded delay longer than its current timer, its failures count as silence for as long as its longest delay.
 - The fit counts a delay under 50 ms as 50 ms. The spread is at least 0.5 divided by the square root of the number of answers, so equal delays can be fitted.
 - Of equally good timers for a route, the shortest is chosen. They're judged by the calls that reach that route, however few those are.
+- A timer is marked `extrapolated` only if it has grown, and is longer than every delay recorded for its route.
 - If no route is expected to answer, the setup time is printed as `unknown`.
 - The new timers can be slower than current ones that break the limits or the order, and the report then says so.

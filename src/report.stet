@@ -2,23 +2,81 @@
 import unicode
 import ./forecast { Model }
 import ./routes { Route }
-import ./timer { Conflict }
+import ./timer { Conflict, Timer }
 import ./tune { Settings, Tuning }
 
+const alignments: [unicode.Align] = [:left, :right, :right, :right, :right, :right, :right]
+
 pub fn report(routes: [Route], tuning: Tuning, settings: Settings) -> Text {
+  claim result.starts_with(unicode.format_table(table_rows(routes, tuning, settings), alignments))
+
+  listing = unicode.format_table(table_rows(routes, tuning, settings), alignments)
+  "{listing}\n{summary(tuning)}"
+}
+
+// Whether the row gives this route's name, its counts, and its timers before and after.
+spec fn shows_route(row: [Text], route: Route, new_timer: Timer) -> Bool {
+  7 <= row.size <= 8
+    and row[0] == route.name
+    and row[1] == signed_decimal(route.delays.size + route.failures)
+    and row[2] == signed_decimal(route.failures)
+    and timer.shows(row[5], route.timer)
+    and timer.shows(row[6], new_timer)
+}
+
+spec fn remarks(row: [Text], word: [u8]) -> Bool {
+  row.size == 8 and row[7].bytes.starts_with(word)
+}
+
+// Whether the row has the remark that the route's records call for, and no other.
+spec fn has_right_remark(row: [Text], route: Route, new_timer: Timer, min_records: Int) -> Bool {
+  has_too_few = route.delays.size + route.failures < min_records
+  is_past_records = new_timer.tenths > route.timer.tenths
+    and every delay in route.delays { delay.ms < 100 * new_timer.tenths }
+  if has_too_few {
+    remarks(row, "kept: fewer than " + decimal_with_commas(min_records) + " record")
+  } else if route.delays.size == 0 {
+    remarks(row, "never answered")
+  } else if is_past_records {
+    remarks(row, "extrapolated")
+  } else {
+    row.size == 7
+  }
+}
+
+// Returns the headings, and then a row for each route.
+fn table_rows(routes: [Route], tuning: Tuning, settings: Settings) -> List<List<Text>> {
+  claim result.size == 1 + routes.size
+  claim every at, route in routes {
+    shows_route(result[1 + at], route, tuning.timers[at])
+      and has_right_remark(result[1 + at], route, tuning.timers[at], settings.min_records)
+  }
+
+  // A route is called kept exactly if it has too few records.
+  claim every at, route in routes {
+    remarks(result[1 + at], "kept") == (route.delays.size + route.failures < settings.min_records)
+  }
+
   var rows: List<List<Text>> = [
     ["route", "records", "failed", "median", "spread", "before", "after"],
   ]
   for at, route in routes {
-    counts: List<Text> = [route.name, "{route.record_count()}", "{route.failures}"]
-    timers: List<Text> = ["{route.timer}", "{tuning.timers[at]}"]
-    var row = counts + fit_cells(tuning.models[at]) + timers
-    if remark(route, tuning.timers[at], settings) is some(text) { row.push(text) }
-    rows.push(row)
+    rows.push(route_row(route, tuning.models[at], tuning.timers[at], settings))
   }
 
-  listing = unicode.format_table(rows, [:left, :right, :right, :right, :right, :right, :right])
-  "{listing}\n{summary(tuning)}"
+  rows
+}
+
+fn route_row(route: Route, model: Model, new_timer: Timer, settings: Settings) -> List<Text> {
+  claim shows_route(result, route, new_timer)
+  claim has_right_remark(result, route, new_timer, settings.min_records)
+  claim remarks(result, "kept") == (route.delays.size + route.failures < settings.min_records)
+
+  counts: List<Text> = [route.name, "{route.record_count()}", "{route.failures}"]
+  timers: List<Text> = ["{route.timer}", "{new_timer}"]
+  var row = counts + fit_cells(model) + timers
+  if remark(route, new_timer, settings) is some(text) { row.push(text) }
+  row
 }
 
 fn fit_cells(model: Model) -> List<Text> {
@@ -28,7 +86,7 @@ fn fit_cells(model: Model) -> List<Text> {
   }
 }
 
-fn remark(route: Route, new_timer: timer.Timer, settings: Settings) -> Text? {
+fn remark(route: Route, new_timer: Timer, settings: Settings) -> Text? {
   if tune.keeps_timer(route, settings) {
     return "kept: fewer than {settings.min_records.with_noun("record", "records")}"
   }
@@ -36,7 +94,7 @@ fn remark(route: Route, new_timer: timer.Timer, settings: Settings) -> Text? {
   if route.delays.is_empty() { return "never answered" }
 
   is_beyond_records = new_timer.tenths > route.timer.tenths
-    and route.delays.all(delay => delay.seconds() < new_timer.seconds())
+    and route.delays.all(delay => delay.ms / 100 < new_timer.tenths)
   if is_beyond_records { "extrapolated: longer than any recorded delay" } else { none }
 }
 

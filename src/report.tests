@@ -1,0 +1,57 @@
+import ./delay { Delay }
+import ./forecast { Forecast }
+import ./timer { Limits }
+
+// The remark on a route whose timer goes from 4s to `new_tenths`, where two records are enough.
+fn remark_for(delays: [Int], failures: Size, new_tenths: Int) -> Text? {
+  route = Route {
+    name: "a",
+    timer: Timer { tenths: 40 },
+    delays: delays.map(ms => Delay { ms }),
+    failures,
+  }
+
+  limits = Limits { min: Timer { tenths: 1 }, max: Timer { tenths: 300 } }
+  settings = Settings { limits, min_records: 2, redial: Delay { ms: 0 } }
+  remark(route, Timer { tenths: new_tenths }, settings)
+}
+
+const extrapolated = "extrapolated: longer than any recorded delay"
+
+test "a timer is only extrapolated if it has grown" {
+  expect remark_for([1000, 2000], 0, each(30, 39, 40)) is none
+  expect remark_for([1000, 2000], 0, 41) == extrapolated
+}
+
+test "a timer is only extrapolated if it's longer than every delay" {
+  expect remark_for([1000, 4499, 2000], 0, 45) == extrapolated
+  expect remark_for([1000, each(4500, 4501, Int.max_value()), 2000], 0, 45) is none
+}
+
+test "a route that's kept or never answered isn't called extrapolated" {
+  expect remark_for([1000], 0, 45) == "kept: fewer than 2 records"
+  expect remark_for([], 1, 45) == "kept: fewer than 2 records"
+  expect remark_for([], 2, 45) == "never answered"
+  expect remark_for([1000], 1, 45) == extrapolated
+}
+
+// What the summary says after its two lines of figures.
+fn warnings(before: F64, after: F64) -> List<Text> {
+  tuning = Tuning {
+    models: [],
+    timers: [],
+    before: Forecast { setup: before, unanswered: 0.0 },
+    after: Forecast { setup: after, unanswered: 0.0 },
+  }
+
+  summary(tuning).lines()[2..].map(line => "{line}")
+}
+
+test "the current timers are only called faster if they gain over half a millisecond" {
+  expect warnings(3.0, each(2.0, 3.0, 3.0004)).is_empty()
+  expect warnings(F64.infinity(), 3.0).is_empty()
+  expect warnings(3.0, 3.001)
+    == ["The current timers are faster, but break the limits or increase down the order."]
+  expect warnings(each(3.0, F64.infinity()), F64.infinity())
+    == ["By these records, no route would answer within any timers that are allowed."]
+}
