@@ -5,7 +5,8 @@ import io
 import system
 import ./delay { Delay }
 import ./report
-import ./routes { InvalidInput, Route }
+import ./routes { Route }
+import ./rows { InvalidInput }
 import ./timer { Limits, Timer }
 import ./tune { Settings }
 

@@ -1,6 +1,6 @@
 // Reads the routes and their call records from CSV.
-import csv
 import ./delay { Delay }
+import ./rows { Entry, InvalidInput, Rows, entries }
 import ./timer { Timer }
 
 // `timer` is the route's current timer.
@@ -8,25 +8,47 @@ pub data Route { name: Text, timer: Timer, delays: List<Delay> = [], failures: S
 
 pub fn Route.record_count(self) -> Int { @delays.size + @failures }
 
-// `line` is none for a mistake in the file as a whole.
-pub data InvalidInput { line: Int?, message: Text }
+pub spec fn have_distinct_names(routes: [Route]) -> Bool {
+  every at in 0..routes.size {
+    every above in 0..at { routes[above].name != routes[at].name }
+  }
+}
+
+pub spec fn is_listed_as(route: Route, entry: Entry) -> Bool {
+  route.name == entry.route and delay.spells(entry.cell, 100 * route.timer.tenths)
+}
 
 // Returns the routes in priority order, without records.
 pub fn read_routes(text: Str) -> List<Route> {
-  var routes = List<Route>(), names = Set<Text>()
-  for_each_row(text, "timer", (line, name, cell) => {
-    if names.has(name) {
-      fail InvalidInput { line, message: "\"{name}\" is listed twice" }
+  spec listed = entries(text, "timer")
+  claim if succeeds {
+    result.size == listed.size and every at, route in result {
+      is_listed_as(route, listed[at]) and route.delays.size == 0 and route.failures == 0
+    }
+  }
+
+  claim if succeeds { have_distinct_names(result) }
+
+  var routes = List<Route>(), names = Set<Text>(), file = Rows(text, "timer")
+  while file.next() {
+    invariant routes.size <= listed.size and file.remaining() == listed[routes.size..]
+    invariant every at, route in routes {
+      is_listed_as(route, listed[at]) and route.delays.size == 0 and route.failures == 0
     }
 
-    timer = Timer.read(cell) else fail InvalidInput {
-      line,
-      message: "\"{cell}\" isn't a timer: expected whole tenths of a second above zero, such as 4.5s",
-    }
+    invariant every route in routes { names.has(route.name) }
+    invariant have_distinct_names(routes)
+
+    (name, cell) = file.cells()
+    if names.has(name) { fail file.mistake("\"{name}\" is listed twice") }
+
+    timer = Timer.read(cell) else fail file.mistake(
+      "\"{cell}\" isn't a timer: expected whole tenths of a second above zero, such as 4.5s"
+    )
 
     names.add(name)
     routes.push(Route { name, timer })
-  })
+  }
 
   if routes.is_empty() {
     fail InvalidInput { line: none, message: "there are no routes" }
@@ -35,44 +57,71 @@ pub fn read_routes(text: Str) -> List<Route> {
   routes
 }
 
-pub fn add_records(edit routes: List<Route>, text: Str) {
-  var positions = Map<Text, Int>()
-  for at, route in routes { positions[route.name] = at }
+// Whether the route's failures and delays are those of the records that name it, each once.
+pub spec fn holds_its_records(route: Route, records: [Entry]) -> Bool {
+  answers = records.filter(record => record.route == route.name and record.cell != "failed")
+  route.failures == records.count(record => record.route == route.name and record.cell == "failed")
+    and route.delays.size == answers.size
+    and every at, answer in answers { delay.spells(answer.cell, route.delays[at].ms) }
+}
 
-  for_each_row(text, "delay", (line, name, cell) => {
-    at = positions.get(name)
-      else fail InvalidInput { line, message: "\"{name}\" isn't one of the routes" }
+pub fn add_records(edit routes: List<Route>, text: Str) {
+  proved require have_distinct_names(routes)
+  proved require every route in routes { route.delays.size == 0 and route.failures == 0 }
+  spec records = entries(text, "delay")
+  claim routes.size == old routes.size and every at, route in routes {
+    route.name == (old routes)[at].name and route.timer == (old routes)[at].timer
+  }
+
+  claim if succeeds {
+    every route in routes { holds_its_records(route, records) }
+  }
+
+  // No record is dropped.
+  claim if succeeds {
+    every record in records {
+      any route in routes { route.name == record.route }
+    }
+  }
+
+  var positions = Map<Text, Int>()
+  for at, route in routes {
+    invariant every name, position in positions {
+      0 <= position < at and routes[position].name == name
+    }
+
+    positions[route.name] = at
+  }
+
+  var file = Rows(text, "delay")
+  spec var done = 0
+  while file.next() {
+    invariant 0 <= done <= records.size and file.remaining() == records[done..]
+    invariant routes.size == old routes.size and every at, route in routes {
+      route.name == (old routes)[at].name and route.timer == (old routes)[at].timer
+    }
+
+    invariant every route in routes { holds_its_records(route, records[..done]) }
+    invariant every record in records[..done] {
+      any route in old routes { route.name == record.route }
+    }
+
+    (name, cell) = file.cells()
+    at = positions.get(name) else fail file.mistake("\"{name}\" isn't one of the routes")
+    prove done < records.size and records[done].route == name and records[done].cell == cell
+    prove records[..done + 1] == records[..done] + [records[done]]
+    prove routes[at].name == name
+    prove every other in 0..routes.size { other == at or routes[other].name != name }
     if cell == "failed" {
       routes[at].failures += 1
     } else {
-      routes[at].delays.push(delay.parse(cell) else fail InvalidInput {
-        line,
-        message: "\"{cell}\" isn't a delay: expected whole milliseconds, such as 2.35s, or failed",
-      })
+      routes[at].delays.push(
+        delay.parse(cell) else fail file.mistake(
+          "\"{cell}\" isn't a delay: expected whole milliseconds, such as 2.35s, or failed"
+        )
+      )
     }
-  })
-}
 
-// Passes on each row's line number, its route and its cell in `column`, without surrounding spaces.
-fn for_each_row(text: Str, column: Str, handle: fn(Int, Str, Str) fails InvalidInput) {
-  {
-    var rows = csv.named_reader(text, ',')
-    name_at = find_column(rows.names, "route")
-    cell_at = find_column(rows.names, column)
-    while rows.next() {
-      name = rows.row[name_at].trim()
-      if name.is_empty() {
-        fail InvalidInput { line: rows.line, message: "the route is blank" }
-      }
-
-      handle(rows.line, name, rows.row[cell_at].trim())
-    }
-  } catch csv.ParseError(e) {
-    fail InvalidInput { line: e.line, message: "{e.kind.message()}" }
+    spec done += 1
   }
-}
-
-fn find_column(header: [Text], column: Str) -> Int {
-  header.find_where(name => name.trim() == column)
-    else fail InvalidInput { line: none, message: "the header has no \"{column}\" column" }
 }

@@ -1,0 +1,75 @@
+// Reads the rows of a CSV file that has a column of routes.
+import csv
+
+// `line` is none for a mistake in the file as a whole.
+pub data InvalidInput { line: Int?, message: Text }
+
+// A row below the header: its route, and its cell in one other column.
+pub spec data Entry { route: List<u8>, cell: List<u8> }
+
+// The rows of a file, by the csv package's own definition of a table.
+pub spec fn entries(text: [u8], column: [u8]) -> [Entry] {
+  table = csv.table_of(csv.without_bom(text, true), ',')
+  header = table.first() else return []
+  route_at = header.find_where(name => name.trim() == "route") else return []
+  cell_at = header.find_where(name => name.trim() == column) else return []
+  table[1..].map(row => entry_of(row, route_at, cell_at))
+}
+
+spec fn entry_of(row: [List<u8>], route_at: Int, cell_at: Int) -> Entry {
+  Entry { route: (row.get(route_at) else []).trim(), cell: (row.get(cell_at) else []).trim() }
+}
+
+// Goes through a file's rows, and gives each one's route and its cell in one other column, without
+// surrounding spaces.
+pub type Rows { reader: csv.Reader, route_at: Int, cell_at: Int }
+  claim @reader.separator_byte() == ',' and not @reader.is_exact()
+  claim 0 <= @route_at < @reader.names.size and 0 <= @cell_at < @reader.names.size
+
+pub spec fn Rows.current(self) -> Entry {
+  entry_of(@reader.row.map(cell => cell.bytes), @route_at, @cell_at)
+}
+
+pub spec fn Rows.remaining(self) -> [Entry] {
+  csv.table_of(@reader.remaining(), ',').map(row => entry_of(row, @route_at, @cell_at))
+}
+
+pub fn Rows.new(text: Str, column: Str) -> Rows {
+  claim if succeeds { result.remaining() == entries(text, column) }
+
+  reader = csv.named_reader(text, ',') catch e { fail invalid_csv(e) }
+  proof csv.table_splits_at_first_record(reader.names, csv.without_bom(text, true), ',')
+  route_at = find_column(reader.names, "route")
+  cell_at = find_column(reader.names, column)
+  Rows { reader, route_at, cell_at }
+}
+
+// Moves to the next row, and returns false if there's none.
+pub fn Rows.next(edit self) -> Bool {
+  claim if succeeds and result { (old self).remaining() == [@current()] + @remaining() }
+  claim if succeeds and not result { (old self).remaining().size == 0 }
+
+  @reader.next() catch e { fail invalid_csv(e) }
+}
+
+// Returns the current row's route and its other cell.
+pub fn Rows.cells(self) -> (Str, Str) {
+  claim if succeeds { result.0 == @current().route and result.1 == @current().cell }
+
+  route = @reader.row[@route_at].trim()
+  if route.is_empty() { fail @mistake("the route is blank") }
+  (route, @reader.row[@cell_at].trim())
+}
+
+pub fn Rows.mistake(self, message: Str) -> InvalidInput {
+  InvalidInput { line: @reader.line, message }
+}
+
+fn invalid_csv(error: csv.ParseError) -> InvalidInput {
+  InvalidInput { line: error.line, message: "{error.kind.message()}" }
+}
+
+fn find_column(header: [Text], column: Str) -> Int {
+  header.find_where(name => name.trim() == column)
+    else fail InvalidInput { line: none, message: "the header has no \"{column}\" column" }
+}
