@@ -1,6 +1,6 @@
 // Reads the routes and their call records from CSV.
 import ./delay { Delay }
-import ./rows { Entry, InvalidInput, Rows, entries }
+import ./rows { Entry, InvalidInput, Rows, entries, has_columns }
 import ./timer { Timer }
 
 // `timer` is the route's current timer.
@@ -18,6 +18,18 @@ pub spec fn is_listed_as(route: Route, entry: Entry) -> Bool {
   route.name == entry.route and delay.spells(entry.cell, 100 * route.timer.tenths)
 }
 
+// Whether the file lists at least one route, each once, by a name and with a timer.
+pub spec fn is_routes_file(text: [u8]) -> Bool {
+  listed = entries(text, "timer")
+  has_columns(text, "timer") and listed.size > 0 and every at, entry in listed {
+    entry.route.size > 0
+      and (every above in 0..at { listed[above].route != entry.route })
+      and any length: Delay {
+        delay.spells(entry.cell, length.ms) and length.ms > 0 and length.ms % 100 == 0
+      }
+  }
+}
+
 // Returns the routes in priority order, without records.
 pub fn read_routes(text: Str) -> List<Route> {
   spec listed = entries(text, "timer")
@@ -28,6 +40,8 @@ pub fn read_routes(text: Str) -> List<Route> {
   }
 
   claim if succeeds { have_distinct_names(result) }
+  claim if is_routes_file(text) { succeeds }
+  claim never panics
 
   var routes = List<Route>(), names = Set<Text>(), file = Rows(text, "timer")
   while file.next() {
@@ -38,6 +52,11 @@ pub fn read_routes(text: Str) -> List<Route> {
 
     invariant every route in routes { names.has(route.name) }
     invariant have_distinct_names(routes)
+    invariant every name in names {
+      any route in routes { route.name == name }
+    }
+
+    invariant if has_columns(text, "timer") { file.is_rest_valid() }
 
     (name, cell) = file.cells()
     if names.has(name) { fail file.mistake("\"{name}\" is listed twice") }
@@ -65,6 +84,15 @@ pub spec fn holds_its_records(route: Route, records: [Entry]) -> Bool {
     and every at, answer in answers { delay.spells(answer.cell, route.delays[at].ms) }
 }
 
+// Whether each row of the file names one of the routes, and has a delay or a failure.
+pub spec fn is_records_file(text: [u8], routes: [Route]) -> Bool {
+  has_columns(text, "delay") and every record in entries(text, "delay") {
+    record.route.size > 0
+      and (any route in routes { route.name == record.route })
+      and (record.cell == "failed" or any length: Delay { delay.spells(record.cell, length.ms) })
+  }
+}
+
 pub fn add_records(edit routes: List<Route>, text: Str) {
   proved require have_distinct_names(routes)
   proved require every route in routes { route.delays.size == 0 and route.failures == 0 }
@@ -84,23 +112,31 @@ pub fn add_records(edit routes: List<Route>, text: Str) {
     }
   }
 
+  claim if is_records_file(text, old routes) { succeeds }
+  claim never panics
+
   var positions = Map<Text, Int>()
   for at, route in routes {
     invariant every name, position in positions {
       0 <= position < at and routes[position].name == name
     }
 
+    invariant every above in 0..at { positions.has(routes[above].name) }
+
     positions[route.name] = at
   }
 
   var file = Rows(text, "delay")
   spec var done = 0
+  spec bytes = file.bytes_left()
   while file.next() {
     invariant 0 <= done <= records.size and file.remaining() == records[done..]
     invariant routes.size == old routes.size and every at, route in routes {
       route.name == (old routes)[at].name and route.timer == (old routes)[at].timer
     }
 
+    invariant done + file.bytes_left() <= bytes  // So a count can't overflow.
+    invariant if has_columns(text, "delay") { file.is_rest_valid() }
     invariant every route in routes { holds_its_records(route, records[..done]) }
     invariant every record in records[..done] {
       any route in old routes { route.name == record.route }

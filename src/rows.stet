@@ -16,6 +16,16 @@ pub spec fn entries(text: [u8], column: [u8]) -> [Entry] {
   table[1..].map(row => entry_of(row, route_at, cell_at))
 }
 
+// Whether the file is valid CSV, with a header that has a route and `column`, and a cell for each
+// heading in every row.
+pub spec fn has_columns(text: [u8], column: [u8]) -> Bool {
+  body = csv.without_bom(text, true)
+  header = csv.table_of(body, ',').first() else return false
+  csv.is_table_with_header(body, ',')
+    and header.any(name => name.trim() == "route")
+    and header.any(name => name.trim() == column)
+}
+
 spec fn entry_of(row: [List<u8>], route_at: Int, cell_at: Int) -> Entry {
   Entry { route: (row.get(route_at) else []).trim(), cell: (row.get(cell_at) else []).trim() }
 }
@@ -24,6 +34,7 @@ spec fn entry_of(row: [List<u8>], route_at: Int, cell_at: Int) -> Entry {
 // surrounding spaces.
 pub type Rows { reader: csv.Reader, route_at: Int, cell_at: Int }
   claim @reader.separator_byte() == ',' and not @reader.is_exact()
+  claim @reader.max_cells >= @reader.names.size
   claim 0 <= @route_at < @reader.names.size and 0 <= @cell_at < @reader.names.size
 
 pub spec fn Rows.current(self) -> Entry {
@@ -34,8 +45,19 @@ pub spec fn Rows.remaining(self) -> [Entry] {
   csv.table_of(@reader.remaining(), ',').map(row => entry_of(row, @route_at, @cell_at))
 }
 
+pub spec fn Rows.is_rest_valid(self) -> Bool {
+  not @reader.has_failed()
+    and csv.is_table(@reader.remaining(), ',', @reader.max_cells)
+    and every row in csv.table_of(@reader.remaining(), ',') { row.size == @reader.names.size }
+}
+
+pub spec fn Rows.bytes_left(self) -> Int { @reader.remaining().size }
+
+pub spec fn Rows.has_row(self) -> Bool { @reader.row.size == @reader.names.size }
+
 pub fn Rows.new(text: Str, column: Str) -> Rows {
   claim if succeeds { result.remaining() == entries(text, column) }
+  claim if has_columns(text, column) { succeeds and result.is_rest_valid() }
 
   reader = csv.named_reader(text, ',') catch e { fail invalid_csv(e) }
   proof csv.table_splits_at_first_record(reader.names, csv.without_bom(text, true), ',')
@@ -46,14 +68,21 @@ pub fn Rows.new(text: Str, column: Str) -> Rows {
 
 // Moves to the next row, and returns false if there's none.
 pub fn Rows.next(edit self) -> Bool {
-  claim if succeeds and result { (old self).remaining() == [@current()] + @remaining() }
+  claim if succeeds and result {
+    @has_row() and (old self).remaining() == [@current()] + @remaining()
+  }
+
   claim if succeeds and not result { (old self).remaining().size == 0 }
+  claim if succeeds and result { @bytes_left() < (old self).bytes_left() }
+  claim if (old self).is_rest_valid() { succeeds and @is_rest_valid() }
 
   @reader.next() catch e { fail invalid_csv(e) }
 }
 
 // Returns the current row's route and its other cell.
 pub fn Rows.cells(self) -> (Str, Str) {
+  proved require @has_row()
+  claim fails == (@current().route.size == 0)
   claim if succeeds { result.0 == @current().route and result.1 == @current().cell }
 
   route = @reader.row[@route_at].trim()
