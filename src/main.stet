@@ -41,6 +41,16 @@ fn input_failure(name: Str, mistake: InvalidInput) -> Failure {
 }
 
 fn load(options: Options) -> List<Route> {
+  claim if succeeds {
+    any read_text(routes_path, _) returned listing {
+      any read_text(records_path, _) returned records {
+        routes_path == some(options.routes.path())
+          and records_path == options.records.path()
+          and routes.are_read_from(result, listing, records)
+      }
+    }
+  }
+
   routes_text = read_text(options.routes.path(), options.routes.text())
   var listed = routes.read_routes(routes_text) catch e {
     fail input_failure(options.routes.text(), e)
@@ -52,7 +62,33 @@ fn load(options: Options) -> List<Route> {
   listed
 }
 
+spec fn are_from(settings: Settings, options: Options) -> Bool {
+  settings.limits.min == options.min
+    and settings.limits.max == options.max
+    and settings.min_records == options.min_records
+    and settings.redial == options.redial
+}
+
 fn run(options: Options) {
+  claim before tune.tune(tuned, settings) {
+    last load returned listed and tuned == listed and are_from(settings, options)
+  }
+
+  // The report is of the routes that were read, and its timers follow the rules for these options.
+  claim before report.report(shown, tuning, settings) {
+    last load returned listed
+      and shown == listed
+      and are_from(settings, options)
+      and tune.is_acceptable(tuning.timers, shown, settings)
+  }
+
+  claim if succeeds {
+    last report.report returned text and io.printed() == text.bytes
+  }
+
+  // Nothing is printed unless tuning succeeded.
+  claim if not tune.tune returned _ { io.printed() == "" }
+
   listed = load(options)
   settings = Settings {
     limits: Limits { min: options.min, max: options.max },

@@ -14,7 +14,7 @@ pub spec fn have_distinct_names(routes: [Route]) -> Bool {
   }
 }
 
-pub spec fn is_listed_as(route: Route, entry: Entry) -> Bool {
+spec fn is_listed_as(route: Route, entry: Entry) -> Bool {
   route.name == entry.route and delay.spells(entry.cell, 100 * route.timer.tenths)
 }
 
@@ -159,5 +159,13 @@ pub fn add_records(edit routes: List<Route>, text: Str) {
     }
 
     spec done += 1
+  }
+}
+
+// Whether these are the routes that `listing` gives, in its order, with the records in `records`.
+pub spec fn are_read_from(routes: [Route], listing: [u8], records: [u8]) -> Bool {
+  listed = entries(listing, "timer")
+  routes.size == listed.size and every at, route in routes {
+    is_listed_as(route, listed[at]) and holds_its_records(route, entries(records, "delay"))
   }
 }

@@ -16,7 +16,7 @@ pub fn keeps_timer(route: Route, settings: Settings) -> Bool {
 }
 
 // All that the spec demands of the new timers, in terms of the engineer's own input.
-spec fn is_acceptable(timers: [Timer], routes: [Route], settings: Settings) -> Bool {
+pub spec fn is_acceptable(timers: [Timer], routes: [Route], settings: Settings) -> Bool {
   timers.size == routes.size and every at in 0..routes.size {
     settings.limits.min.tenths <= timers[at].tenths <= settings.limits.max.tenths
       and (every above in 0..at { timers[at].tenths <= timers[above].tenths })
