@@ -103,3 +103,85 @@ test "a wrong option is rejected" with scenarios {
     expect outcome.stderr.starts_with("failover-tuner: {option.cut(' ').0}")
   })
 }
+
+// Names that are prefixes of each other, differ by case or need quotes.
+const route_names: List<Text> = ["a", "A", "ab", "a,\"b"]
+
+type Tenths = Int where 1 <= it <= 120
+type Position = Int where 0 <= it <= 3
+type Minimum = Int where 1 <= it <= 4
+type Timers = List<Tenths> where 1 <= it.size <= 4
+
+// `ms` is none for a failure.
+data Record { route: Position, ms: u16? }
+
+fn quoted_name(at: Int) -> Text { "\"{route_names[at].replace("\"", "\"\"")}\"" }
+
+// Reads a printed timer without the program's own parser.
+fn tenths_in(cell: Str) -> Int? {
+  (whole, fraction) = (try cell.strip_suffix("s")).cut('.')
+  digit = try fraction
+  if digit.size != 1 { return none }
+  10 * (try whole.parse_digits(10)) + (try digit.parse_digits(10))
+}
+
+test "the printed table follows the rules, for any files and options" (
+  timers: Timers,
+  drawn: List<Record>,
+  ends: (Tenths, Tenths),
+  min_records: Minimum,
+) with scenarios {
+  (low, high) = (min(ends.0, ends.1), max(ends.0, ends.1))
+  records = drawn.map(record => Record { ..record, route: record.route % timers.size })
+  var routes_file = "timer,route\n", records_file = "route,id,delay\n", kept = List<Int>()
+  for at, tenths in timers {
+    routes_file += "{100 * tenths}ms,{quoted_name(at)}\n"
+    if records.count(record => record.route == at) < min_records { kept.push(tenths) }
+  }
+
+  for id, record in records {
+    cell = if record.ms is some(ms) { "{ms / 1000}.{(ms % 1000).zero_pad(3)}s" } else { "failed" }
+    records_file += "{quoted_name(record.route)},{id},{cell}\n"
+  }
+
+  with_example(() => {
+    write_file("routes", routes_file)
+    options = "--min {100 * low}ms --max {100 * high}ms --min-records {min_records}"
+    outcome = run_command("routes - {options}", input: records_file)
+    if not ([high] + kept + [low]).reversed().is_sorted() {
+      expect outcome.exit_code == 1 and outcome.stdout == ""
+      return
+    }
+
+    expect outcome.exit_code == 0 and outcome.stderr == ""
+    lines = outcome.stdout.lines()
+    expect lines[1 + timers.size] == ""
+    var above = high
+    for at, before in timers {
+      own = records.filter(record => record.route == at)
+      cells = lines[1 + at].words().list()
+      expect cells[0] == route_names[at]
+      expect cells[1] == "{own.size}" and cells[2] == "{own.count(record => record.ms is none)}"
+      expect tenths_in(cells[5]) == before
+
+      after = tenths_in(cells[6]) else panic("the new timer is printed in tenths")
+      expect low <= after <= above
+      expect (cells.get(7) == "kept:") == (own.size < min_records)
+      if own.size < min_records { expect after == before }
+      above = after
+    }
+  })
+}
+
+test "by default, timers are from 1s to 30s, and tuning takes 30 records" with scenarios {
+  with_example(() => {
+    write_file("routes", "route,timer\nslow,60s\ndead,9s\nnew,1s\n")
+    records = "route,delay\n" + "slow,40s\ndead,failed\n".repeat(30) + "new,failed\n".repeat(29)
+    rows = run_command("routes -", input: records).stdout.lines()[1..4].map(line => "{line}")
+    expect rows == [
+      "slow        30       0  40.000s    0.09   60.0s  30.0s",
+      "dead        30      30        -       -    9.0s   1.0s  never answered",
+      "new         29      29        -       -    1.0s   1.0s  kept: fewer than 30 records",
+    ]
+  })
+}
