@@ -1,4 +1,5 @@
 import ./delay { Delay }
+import ./exhaustive
 import ./fit { Fit }
 
 type Digit = Int where 0 <= it <= 9
@@ -20,43 +21,9 @@ fn between(low: Int, high: Int) -> Limits {
   Limits { min: Timer { tenths: low }, max: Timer { tenths: high } }
 }
 
-// Lists every set of timers that the spec allows.
-fn all_allowed(kept: [Timer?], low: Int, high: Int) -> List<List<Timer>> {
-  if kept.is_empty() { return [List<Timer>()] }
-  var found = List<List<Timer>>()
-  for tenths in low..=high {
-    if kept[0] is some(timer) and timer.tenths != tenths { continue }
-    for rest in all_allowed(kept[1..], low, tenths) { found.push([Timer { tenths }] + rest) }
-  }
-
-  found
-}
-
 fn expect_best(models: [Model], kept: [Timer?], low: Int, high: Int, redial: F64) {
-  allowed = all_allowed(kept, low, high)
-  if allowed.is_empty() {
-    expect best_timers(models, kept, between(low, high), redial) fails _
-    return
-  }
-
-  found = best_timers(models, kept, between(low, high), redial)
-  expect allowed.has(found)
-  found_setup = setup(models, found, redial)
-  for timers in allowed {
-    expect found_setup <= setup(models, timers, redial) * (1.0 + 1e-9)
-    if shortened_route(found, timers) is some(at) {
-      // Equal setup times would show a tie only as far as rounding lets them, and not at all for a
-      // route that calls rarely reach. But time that buys no answer is never worth waiting.
-      expect models[at].attempt(timers[at]).answered < models[at].attempt(found[at]).answered
-      expect found_setup < F64.infinity()
-    }
-  }
-}
-
-// The route that has a shorter timer in `other`, if that's the only difference.
-fn shortened_route(found: [Timer], other: [Timer]) -> Int? {
-  [at] = List.filled_by(found.size, at => at).filter(at => other[at] != found[at]) else return none
-  if other[at].tenths < found[at].tenths { at } else { none }
+  found = some(best_timers(models, kept, between(low, high), redial)) catch _ { none }
+  exhaustive.expect_none_better(found, models, kept, between(low, high), redial)
 }
 
 type SmallNetwork = List<SmallRoute> where 1 <= it.size <= 4

@@ -1,4 +1,5 @@
 import random
+import ./exhaustive
 
 const settings = Settings {
   limits: Limits { min: Timer { tenths: 10 }, max: Timer { tenths: 300 } },
@@ -66,4 +67,50 @@ test "timers aren't made slower where every delay is far above the maximum" {
   slow = Route { name: "b", timer: Timer { tenths: 299 }, delays, failures: 153 }
   tuning = tune([slow, dead], Settings { ..settings, min_records: 0 })
   expect tuning.after.setup <= tuning.before.setup
+}
+
+// A route with anything from no records to thousands of failures, whose delays may be equal or
+// scattered, and far below its timer or far above it.
+fn odd_route(edit rng: random.Rng) -> Route {
+  median_ms = 10.0.pow(1.3 + 2.5 * rng.float())
+  spread = [0.0, 0.05, 0.3, 1.5][rng.below(4)]
+  var delays = List<Delay>()
+  for _ in 0..[0, 1, 2, 5, 40][rng.below(5)] {
+    ms = (median_ms * (spread * rng.normal()).exp()).to_int() else panic("it's small")
+    delays.push(Delay { ms })
+  }
+
+  failures = [0, 0, 1, 3, 50, 5000][rng.below(6)]
+  Route { name: "a", timer: Timer { tenths: 1 + rng.below(14) }, delays, failures }
+}
+
+test "no allowed timers are better, going by the fit of each route's own records" (seed: Int) {
+  var rng = random.new(seed), routes = List<Route>()
+  for _ in 0..=rng.below(3) { routes.push(odd_route(edit rng)) }
+
+  low = 1 + rng.below(5)
+  limits = Limits { min: Timer { tenths: low }, max: Timer { tenths: low + rng.below(12) } }
+  min_records = 1 + rng.below(3)
+  redial_ms = [0, 100, 10_000, 3_600_000][rng.below(4)]
+  redial = F64(redial_ms) / 1000.0
+
+  var models = List<Model>(), kept = List<Timer?>()
+  for route in routes {
+    has_enough = route.delays.size + route.failures >= min_records
+    kept.push(if has_enough { none } else { some(route.timer) })
+    if has_enough and route.delays.size > 0 {
+      models.push(:fitted(fit.fit(route.delays, route.failures, F64(route.timer.tenths) / 10.0)))
+    } else {
+      models.push(:recorded(route.delays, route.failures))
+    }
+  }
+
+  chosen = Settings { limits, min_records, redial: Delay { ms: redial_ms } }
+  outcome = some(tune(routes, chosen)) catch _ { none }
+  exhaustive.expect_none_better(outcome?.timers, models, kept, limits, redial)
+  if outcome is some(tuning) {
+    expect tuning.models == models
+    expect tuning.before == forecast.forecast(models, routes.map(route => route.timer), redial)
+    expect tuning.after == forecast.forecast(models, tuning.timers, redial)
+  }
 }
