@@ -129,3 +129,13 @@ test "Newton's method converges where the likeliest share is just about all call
     }
   }
 }
+
+test "a delay under 50 ms is fitted as 50 ms" {
+  expect (fit([Delay { ms: each(0, 49, 50) }], 0, 8.0).median() - 0.05).abs() < 1e-12
+  expect (fit([Delay { ms: 51 }], 0, 8.0).median() - 0.051).abs() < 1e-12
+}
+
+test "equal delays get a spread of 0.5 over the square root of their number" {
+  (answers, spread) = each((1, 0.5), (4, 0.25), (100, 0.05))
+  expect (fit(List.filled(answers, Delay { ms: 2000 }), 0, 8.0).spread - spread).abs() < 1e-12
+}

@@ -185,3 +185,17 @@ test "by default, timers are from 1s to 30s, and tuning takes 30 records" with s
     ]
   })
 }
+
+test "a refusal names the routes at fault, wherever they are" with scenarios {
+  preface = "no timers meet the rules: with too few records,"
+  records = "route,delay\nc,1s\n"
+  with_example(() => {
+    write_file("routes", "route,timer\na,9s\nb,3s\nc,8s\nd,4s\ne,2s\n")
+    expect run_command("routes - --min-records 1 --min 3.1s", input: records)
+      == refusal(1, "{preface} \"b\" has to keep 3.0s, which is outside 3.1s to 30.0s")
+    expect run_command("routes - --min-records 1", input: records) == refusal(
+      1,
+      "{preface} \"b\" has to keep 3.0s, and below it \"d\" has to keep 4.0s, which is longer",
+    )
+  })
+}

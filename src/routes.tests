@@ -35,3 +35,10 @@ test "a file needs its header, and there has to be a route" {
   expect read_both(each("", "a,2s\n", "route,timer\n")) fails InvalidInput { line: none, .. }
   expect read_routes(each("", "route,timer\n")) fails InvalidInput { line: none, .. }
 }
+
+test "a line number counts blank lines, and line breaks inside a cell" {
+  expect read_both("route,delay,note\n\na,1s,\"two\nlines\"\na,soon,\n") fails InvalidInput {
+    line: some(5),
+    ..,
+  }
+}
