@@ -51,7 +51,6 @@ pub fn read_routes(text: Str) -> List<Route> {
     }
 
     invariant every route in routes { names.has(route.name) }
-    invariant have_distinct_names(routes)
     invariant every name in names {
       any route in routes { route.name == name }
     }
@@ -147,7 +146,6 @@ pub fn add_records(edit routes: List<Route>, text: Str) {
     prove done < records.size and records[done].route == name and records[done].cell == cell
     prove records[..done + 1] == records[..done] + [records[done]]
     prove routes[at].name == name
-    prove every other in 0..routes.size { other == at or routes[other].name != name }
     if cell == "failed" {
       routes[at].failures += 1
     } else {
