@@ -4,6 +4,7 @@ import cli
 import io
 import system
 import ./delay { Delay }
+import ./fit
 import ./report
 import ./routes { Route }
 import ./rows { InvalidInput }
@@ -85,6 +86,8 @@ fn run(options: Options) {
   claim if succeeds {
     last report.report returned text and io.printed() == text.bytes
   }
+
+  claim never panics except [fit.did_not_converge]
 
   // Nothing is printed unless tuning succeeded.
   claim if not tune.tune returned _ { io.printed() == "" }

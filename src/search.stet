@@ -16,6 +16,8 @@ pub fn best_timers(models: [Model], kept: [Timer?], limits: Limits, redial: F64)
     every timers: List<Timer> { not follows_rules(timers, kept, limits) }
   }
 
+  claim if fails conflict { timer.is_real(conflict, kept, limits) }
+
   // The longest timers answer the most calls, so if any timers have a finite setup time, they do.
   longest = timer.longest_timers(kept, limits)
   var best = cheapest_dial(models, kept, limits, redial)

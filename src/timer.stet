@@ -68,12 +68,27 @@ pub spec fn follows_rules(timers: [Timer], kept: [Timer?], limits: Limits) -> Bo
     })
 }
 
+// Whether the routes that the conflict names really have to keep timers that break a rule.
+pub spec fn is_real(conflict: Conflict, kept: [Timer?], limits: Limits) -> Bool {
+  match conflict {
+    :outside_limits(at) => at < kept.size
+      and kept[at] is some(timer)
+      and not limits.min.tenths <= timer.tenths <= limits.max.tenths
+    :out_of_order(above, below) => above < below < kept.size
+      and kept[above] is some(higher)
+      and kept[below] is some(lower)
+      and lower.tenths > higher.tenths
+  }
+}
+
 // Gives each route the longest timer that the rules allow it.
 pub fn longest_timers(kept: [Timer?], limits: Limits) -> List<Timer> {
   claim if succeeds { follows_rules(result, kept, limits) }
   claim if fails {
     every timers: List<Timer> { not follows_rules(timers, kept, limits) }
   }
+
+  claim if fails conflict { is_real(conflict, kept, limits) }
 
   var longest = List<Timer>(), ceiling = limits.max, last_kept: Size? = none
   for at, item in kept {

@@ -26,6 +26,10 @@ pub spec fn is_acceptable(timers: [Timer], routes: [Route], settings: Settings) 
   }
 }
 
+spec fn must_keep(route: Route, settings: Settings) -> Timer? {
+  if route.delays.size + route.failures < settings.min_records { route.timer } else { none }
+}
+
 pub fn tune(routes: [Route], settings: Settings) -> Tuning {
   claim if succeeds { is_acceptable(result.timers, routes, settings) }
 
@@ -37,6 +41,11 @@ pub fn tune(routes: [Route], settings: Settings) -> Tuning {
   // Nor by a hang or a panic, unless Newton's method fails to fit a route.
   claim never panics except [fit.did_not_converge]
   claim terminates
+
+  // A refusal names routes that are at fault.
+  claim if fails conflict {
+    timer.is_real(conflict, routes.map(route => must_keep(route, settings)), settings.limits)
+  }
 
   models = routes.map(route => model_of(route, settings))
   kept = routes.map(route => if keeps_timer(route, settings) { some(route.timer) } else { none })
