@@ -25,7 +25,7 @@ Both files are CSV with a header, and other columns are ignored.
 | `--min-records` | `30` | A route with fewer records keeps its timer. |
 | `--redial` | `10s` | How long a caller takes to dial again when no route answers. Raise it to drop fewer calls. |
 
-It exits with 1 if the timers that have to be kept are outside the limits or increase down the order, with 2 for a wrong option or input, and with 3 if output was lost.
+It exits with 1 if the timers that have to be kept are outside the limits or increase down the order, with 2 for a wrong option or input, and with 3 if output was lost. A closed pipe ends it quietly with 141.
 
 ## How it chooses
 Each route is taken to answer some share of its calls after a lognormal delay, independently of the other routes. Newton's method finds the likeliest fit, allowing for failures that were only answers too late for the current timer. `median` is the fitted median delay, and `spread` is the standard deviation of the delay's logarithm.
@@ -35,17 +35,35 @@ An unanswered attempt costs its whole timer. A caller whom no route answers redi
 Thirty million records of 10,000 routes take about 3 seconds and 750 MB.
 
 ## What's proved, and what's tested
-Proved, whenever tuning finishes:
+Proved about delays and timers:
+- A delay is read as exactly its milliseconds. All other text is rejected, as are parts of a millisecond and delays of 2^63 ms or more.
+- A delay is accepted as a timer exactly if it's a whole number of tenths above zero, and it isn't rounded.
+- A timer is printed as exactly its length, with one digit after the point, and reads back as itself.
+
+Proved about the files, from their text on:
+- The routes are those of the routes file, in its order, each with its own timer.
+- Each record is counted once, for the route that it names, as a failure or as exactly its delay. None is dropped.
+- Valid CSV is accepted, if it has the two columns and every row is valid. The routes file also needs at least one route, and none twice.
+
+Proved about tuning:
 - Every chosen timer is a whole number of tenths of a second, within the minimum and the maximum.
 - No route gets a longer timer than a route above it.
 - A route with too few records keeps its timer.
-- Tuning is refused only if no timers could meet those three rules.
+- Tuning is refused only if no timers could meet those three rules, and it then finds routes that are really at fault.
+- Tuning always ends. The proof doesn't say how soon.
 
-It's also proved that a delay is read as exactly its milliseconds, and that all other text is rejected, as are parts of a millisecond and delays of 2^63 ms or more.
+Proved about the report:
+- It's the report of the routes that were read, and its timers meet those three rules for the options that were parsed. If the run succeeds, it's all that's printed, and nothing is printed unless tuning succeeded.
+- Each route has one row, in order, with its own name, counts, current timer and new timer.
+- A row says `kept` exactly if the route has too few records. Any other says `never answered` exactly if all its records are failures, or else `extrapolated` exactly if its timer has grown and is longer than every recorded delay.
+
+The proofs start from the parsed options and the files' text, and stop at the cells that are handed to the library that lines up the table. They rely on the claims of Stet's own libraries, including what counts as CSV, and suppose that memory doesn't run out.
 
 Only tested:
-- The fit: against known distributions and a plainly written likelihood, and for convergence over a sweep of inputs.
-- The expected setup time, against simulated calls, and that no allowed timers are faster, against trying them all on small networks.
-- Reading the files and the options, counting each route's records, and printing the report, including its note on a kept timer.
+- The fit: against known distributions and a plainly written likelihood, and for convergence over sweeps of inputs.
+- The expected setup time, against simulated calls, and that dropping calls doesn't count as fast.
+- That no allowed timers are faster, to one part in a billion, and that no timer could be shortened without losing answers. Both are checked by trying all timers on small networks.
+- Parsing the options, their defaults, opening the files, the exit codes, and the messages with their line numbers and route names.
+- The table's headings and layout, its `median` and `spread`, and the lines below it.
 
-Checked at run time: that Newton's method converged, and that the search found a timer for each route. The program panics if not.
+Checked at run time: that Newton's method converged. The program panics if it didn't, so that could still turn away valid input, though no such input is known. It's proved that nothing else panics, from reading the files to printing the report.
