@@ -144,7 +144,6 @@ pub fn add_records(edit routes: List<Route>, text: Str) {
     (name, cell) = file.cells()
     at = positions.get(name) else fail file.mistake("\"{name}\" isn't one of the routes")
     prove done < records.size and records[done].route == name and records[done].cell == cell
-    prove records[..done + 1] == records[..done] + [records[done]]
     prove routes[at].name == name
     if cell == "failed" {
       routes[at].failures += 1
