@@ -53,7 +53,7 @@ Proved about tuning:
 - Tuning always ends. The proof doesn't say how soon.
 
 Proved about the report:
-- It's the report of the routes that were read, and its timers meet those three rules for the options that were parsed. If the run succeeds, it's all that's printed, and nothing is printed unless tuning succeeded.
+- It's the report of the routes that were read, and its timers meet those three rules for the options that were parsed. If the run succeeds, it's all that goes to standard output, and nothing goes there unless tuning succeeded.
 - Each route has one row, in order, with its own name, counts, current timer and new timer.
 - A row says `kept` exactly if the route has too few records. Any other says `never answered` exactly if all its records are failures, or else `extrapolated` exactly if its timer has grown and is longer than every recorded delay.
 
