@@ -1,4 +1,5 @@
 // These tests run the real main on a simulated machine.
+import random
 import server/scenarios { CommandResult, run_command, write_file }
 
 const example_routes: [u8] = embed "../examples/routes.csv"
@@ -197,5 +198,23 @@ test "a refusal names the routes at fault, wherever they are" with scenarios {
       1,
       "{preface} \"b\" has to keep 3.0s, and below it \"d\" has to keep 4.0s, which is longer",
     )
+  })
+}
+
+test "one answer past the timer doesn't change how thousands of failures are read" with scenarios {
+  // A timer of 3s cuts off half the calls of a route whose median is 3s.
+  var rng = random.new(1), records = "route,delay\n"
+  for _ in 0..10_000 {
+    ms = (3000.0 * (0.4 * rng.normal()).exp()).to_int() else panic("it's small")
+    records += if rng.chance(0.9) and ms <= 3000 { "a,{ms}ms\n" } else { "a,failed\n" }
+  }
+
+  stray = each("3.3s", "20s", "1700000000s")
+  with_example(() => {
+    write_file("routes", "route,timer\na,3s\n")
+    clean = run_command("routes -", input: records).stdout.lines()[1].words().list()
+    found = run_command("routes -", input: "{records}a,{stray}\n").stdout.lines()[1].words().list()
+    expect clean[7] == "extrapolated:"
+    expect found[4..8] == clean[4..8]  // The spread, both timers and the remark.
   })
 }
