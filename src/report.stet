@@ -32,7 +32,7 @@ spec fn remarks(row: [Text], word: [u8]) -> Bool {
 spec fn has_right_remark(row: [Text], route: Route, new_timer: Timer, min_records: Int) -> Bool {
   has_too_few = route.delays.size + route.failures < min_records
   is_past_records = new_timer.tenths > route.timer.tenths
-    and every delay in route.delays { delay.ms < 100 * new_timer.tenths }
+    and 100 * route.delays.count(delay => delay.ms >= 100 * new_timer.tenths) <= route.delays.size
   if has_too_few {
     remarks(row, "kept: fewer than " + decimal_with_commas(min_records) + " record")
   } else if route.delays.size == 0 {

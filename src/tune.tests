@@ -114,3 +114,23 @@ test "no allowed timers are better, going by the fit of each route's own records
     expect tuning.after == forecast.forecast(models, tuning.timers, redial)
   }
 }
+
+test "a few answers past the timer, however late, barely change the tuning" (seed: Int) {
+  var rng = random.new(seed)
+  clean = route_with(4000 + rng.below(1000), 30 + rng.below(60))
+  var with_strays = copy clean
+  for _ in 0..=rng.below(5) {
+    lateness = 10.0.pow(9.0 * rng.float()).to_int() else panic("it's small")
+    with_strays.delays.push(Delay { ms: 100 * clean.timer.tenths + lateness })
+  }
+
+  expected = tune([clean], settings)
+  found = tune([with_strays], settings)
+  expect (found.before.setup / expected.before.setup - 1.0).abs() < 0.02
+  expect (found.after.setup / expected.after.setup - 1.0).abs() < 0.02
+
+  // Its timer is as good for the other records as the one that they give alone.
+  redial = settings.redial.seconds()
+  expect forecast.forecast(expected.models, found.timers, redial).setup
+    < 1.02 * expected.after.setup
+}
