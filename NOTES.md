@@ -23,9 +23,9 @@
 - Failures count toward the minimum of records.
 - A route that keeps its timer isn't fitted. The expected times take it to repeat its records and one more failure, so a route with no records counts as never answering.
 - A route with enough records and no answers gets the same timer as the route below it, or the minimum if it's last.
-- If a route has a recorded delay longer than its current timer, its failures count as silence for as long as its longest delay.
+- A route's failures count as silence until its current timer, or until its longest delay if that's later. For this, its longest 1% of delays are left out, rounding down. The fit counts any answer after that time as a failure, though the `failed` column doesn't.
 - The fit counts a delay under 50 ms as 50 ms. The spread is at least 0.5 divided by the square root of the number of answers, so equal delays can be fitted.
 - Of equally good timers for a route, the shortest is chosen. They're judged by the calls that reach that route, however few those are.
-- A timer is marked `extrapolated` only if it has grown, and is longer than every delay recorded for its route.
+- A timer is marked `extrapolated` only if it has grown, and is longer than at least 99% of the delays recorded for its route.
 - If no route is expected to answer, the setup time is printed as `unknown`.
 - The new timers can be slower than current ones that break the limits or the order, and the report then says so.

@@ -55,12 +55,12 @@ Proved about tuning:
 Proved about the report:
 - It's the report of the routes that were read, and its timers meet those three rules for the options that were parsed. If the run succeeds, it's all that goes to standard output, and nothing goes there unless tuning succeeded.
 - Each route has one row, in order, with its own name, counts, current timer and new timer.
-- A row says `kept` exactly if the route has too few records. Any other says `never answered` exactly if all its records are failures, or else `extrapolated` exactly if its timer has grown and is longer than every recorded delay.
+- A row says `kept` exactly if the route has too few records. Any other says `never answered` exactly if all its records are failures, or else `extrapolated` exactly if its timer has grown and is longer than at least 99% of its recorded delays.
 
 The proofs start from the parsed options and the files' text, and stop at the cells that are handed to the library that lines up the table. They rely on the claims of Stet's own libraries, including what counts as CSV, and suppose that memory doesn't run out.
 
 Only tested:
-- The fit: against known distributions and a plainly written likelihood, and for convergence over sweeps of inputs.
+- The fit: against known distributions and a plainly written likelihood, for convergence over sweeps of inputs, and that a few answers past the timer barely move it.
 - The expected setup time, against simulated calls, and that dropping calls doesn't count as fast.
 - That no allowed timers are faster, to one part in a billion, and that no timer could be shortened without losing answers. Both are checked by trying all timers on small networks.
 - Parsing the options, their defaults, opening the files, the exit codes, and the messages with their line numbers and route names.

@@ -18,23 +18,36 @@ const min_seconds = 0.05
 // delay gives a spread of 0.5, and the spread narrows as more of them agree.
 const min_squared_deviations = 0.25
 
-// The cutoff is `timer`, or the longest delay if the records show that calls were held longer.
 pub fn fit(delays: [Delay], failures: Size, timer: F64) -> Fit {
   require not delays.is_empty()
 
-  logs = delays.map(delay => max(delay.seconds(), min_seconds).ln())
+  // An answer past the cutoff counts as the failure that it would have been for other calls.
+  cutoff = cutoff_of(delays, timer)
+  logs = delays
+    .filter(delay => delay.seconds() <= cutoff)
+    .map(delay => max(delay.seconds(), min_seconds).ln())
+  unanswered = F64(failures) + F64(delays.size - logs.size)
   count = F64(logs.size)
   mean = logs.sum() / count
   deviation = (max(logs.sum(log => (log - mean).powi(2)), min_squared_deviations) / count).sqrt()
-  log_cutoff = max(timer.ln(), logs.max() else panic("there's a delay"))
 
-  sample = Sample { cutoff: (log_cutoff - mean) / deviation, failures: F64(failures) / count }
+  sample = Sample { cutoff: (cutoff.ln() - mean) / deviation, failures: unanswered / count }
   best = sample.likeliest() else did_not_converge()
   Fit {
     answer_share: sample.answer_share(best),
     log_median: mean + deviation * best.x,
     spread: deviation * best.y.exp(),
   }
+}
+
+// How many of a route's longest delays are too few to say how its other calls were treated.
+pub fn max_strays(answers: Size) -> Size { answers / 100 }
+
+// The seconds that the route's failures were held for. That's `timer`, unless too many delays are
+// longer to be strays, which shows that the records were made with a longer one.
+fn cutoff_of(delays: [Delay], timer: F64) -> F64 {
+  late = delays.filter(delay => delay.seconds() > timer).sorted_by(delay => -delay.ms)
+  late.get(max_strays(delays.size))?.seconds() else timer
 }
 
 // This has a name so that a claim can allow this one panic and no other.

@@ -139,3 +139,18 @@ test "equal delays get a spread of 0.5 over the square root of their number" {
   (answers, spread) = each((1, 0.5), (4, 0.25), (100, 0.05))
   expect (fit(List.filled(answers, Delay { ms: 2000 }), 0, 8.0).spread - spread).abs() < 1e-12
 }
+
+test "up to one answer in a hundred may be past the timer, and counts as a failure" {
+  in_time = List.filled_by(198, at => Delay { ms: 1030 + 10 * at })
+  late = List.filled(2, Delay { ms: each(3001, Int.max_value()) })
+  expect fit(in_time + late, 50, 3.0) == fit(in_time, 52, 3.0)
+}
+
+test "more answers past the timer than that move the cutoff, but only as far as they go" {
+  delays = List.filled_by(198, at => Delay { ms: 1030 + 10 * at })
+  strays = [Delay { ms: 20_000 }, Delay { ms: 9000 }]
+  expect fit(strays + delays, 50, each(0.1, 2.0, 2.9)) == fit(delays, 52, 3.0)
+
+  // With 199 answers, only one can be a stray.
+  expect fit(strays + delays[1..], 50, 3.0) == fit(strays[1..] + delays[1..], 51, 9.0)
+}

@@ -1,5 +1,6 @@
 // Words the results for the engineer.
 import unicode
+import ./fit
 import ./forecast { Model }
 import ./routes { Route }
 import ./timer { Conflict, Timer }
@@ -93,9 +94,13 @@ fn remark(route: Route, new_timer: Timer, settings: Settings) -> Text? {
 
   if route.delays.is_empty() { return "never answered" }
 
-  is_beyond_records = new_timer.tenths > route.timer.tenths
-    and route.delays.all(delay => delay.ms / 100 < new_timer.tenths)
-  if is_beyond_records { "extrapolated: longer than any recorded delay" } else { none }
+  as_long = route.delays.count(delay => delay.ms / 100 >= new_timer.tenths)
+  if new_timer.tenths <= route.timer.tenths or as_long > fit.max_strays(route.delays.size) {
+    return none
+  }
+
+  if as_long == 0 { return "extrapolated: longer than any recorded delay" }
+  "extrapolated: longer than all but {as_long.with_noun("recorded delay", "recorded delays")}"
 }
 
 fn summary(tuning: Tuning) -> Text {

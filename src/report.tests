@@ -23,9 +23,17 @@ test "a timer is only extrapolated if it has grown" {
   expect remark_for([1000, 2000], 0, 41) == extrapolated
 }
 
-test "a timer is only extrapolated if it's longer than every delay" {
+test "among few delays, a timer is only extrapolated if it's longer than all" {
   expect remark_for([1000, 4499, 2000], 0, 45) == extrapolated
   expect remark_for([1000, each(4500, 4501, Int.max_value()), 2000], 0, 45) is none
+}
+
+test "one delay in a hundred doesn't hide that a timer is extrapolated" {
+  expect remark_for(List.filled(99, 1000) + [9000], 0, 45)
+    == "extrapolated: longer than all but 1 recorded delay"
+  expect remark_for(List.filled(198, 1000) + [4500, 9000], 0, 45)
+    == "extrapolated: longer than all but 2 recorded delays"
+  expect remark_for(List.filled(98, 1000) + [9000], 0, 45) is none
 }
 
 test "a route that's kept or never answered isn't called extrapolated" {
