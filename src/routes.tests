@@ -42,3 +42,14 @@ test "a line number counts blank lines, and line breaks inside a cell" {
     ..,
   }
 }
+
+test "columns that aren't used may share a name" {
+  expect read_both("trunk,route,delay,trunk\n1,a,2s,2\n") == read_both("route,delay\na,2s")
+  expect read_routes("route,timer,note,note\na,4s,x,y\n") == read_routes("route,timer\na,4s\n")
+}
+
+test "a column that's used can't be named twice, even with other spaces around it" {
+  header = each("route, delay,delay", "route,delay,delay", "route,delay, route")
+  expect read_both("{header}\na,2s,failed\n") fails InvalidInput { .. }
+  expect read_routes("route,timer, timer\na,4s,9s\n") fails InvalidInput { .. }
+}
