@@ -1,6 +1,6 @@
 // Reads the routes and their call records from CSV.
 import ./delay { Delay }
-import ./rows { Entry, InvalidInput, Rows, entries, has_columns }
+import ./rows { Entry, InvalidInput, Rows, entries, has_columns, has_one_column }
 import ./timer { Timer }
 
 // `timer` is the route's current timer.
@@ -40,6 +40,10 @@ pub fn read_routes(text: Str) -> List<Route> {
   }
 
   claim if succeeds { have_distinct_names(result) }
+  claim if succeeds {
+    has_one_column(text, "route") and has_one_column(text, "timer")
+  }
+
   claim if is_routes_file(text) { succeeds }
   claim never panics
 
@@ -109,6 +113,10 @@ pub fn add_records(edit routes: List<Route>, text: Str) {
     every record in records {
       any route in routes { route.name == record.route }
     }
+  }
+
+  claim if succeeds {
+    has_one_column(text, "route") and has_one_column(text, "delay")
   }
 
   claim if is_records_file(text, old routes) { succeeds }

@@ -1,5 +1,6 @@
 // Reads the rows of a CSV file that has a column of routes.
 import csv
+import system
 
 // `line` is none for a mistake in the file as a whole.
 pub data InvalidInput { line: Int?, message: Text }
@@ -16,14 +17,21 @@ pub spec fn entries(text: [u8], column: [u8]) -> [Entry] {
   table[1..].map(row => entry_of(row, route_at, cell_at))
 }
 
-// Whether the file is valid CSV, with a header that has a route and `column`, and a cell for each
-// heading in every row.
+// Whether the header has exactly one column of this name.
+pub spec fn has_one_column(text: [u8], column: [u8]) -> Bool {
+  header = csv.table_of(csv.without_bom(text, true), ',').first() else return false
+  header.count(name => name.trim() == column) == 1
+}
+
+// Whether the file is valid CSV, with a header that has one route and one `column`, and a cell for
+// each heading in every row.
 pub spec fn has_columns(text: [u8], column: [u8]) -> Bool {
   body = csv.without_bom(text, true)
-  header = csv.table_of(body, ',').first() else return false
-  csv.is_table_with_header(body, ',')
-    and header.any(name => name.trim() == "route")
-    and header.any(name => name.trim() == column)
+  table = csv.table_of(body, ',')
+  csv.is_table(body, ',', system.no_limit)
+    and has_one_column(text, "route")
+    and has_one_column(text, column)
+    and every row in table { row.size == table[0].size }
 }
 
 spec fn entry_of(row: [List<u8>], route_at: Int, cell_at: Int) -> Entry {
@@ -57,6 +65,10 @@ pub spec fn Rows.has_row(self) -> Bool { @reader.row.size == @reader.names.size 
 
 pub fn Rows.new(text: Str, column: Str) -> Rows {
   claim if succeeds { result.remaining() == entries(text, column) }
+  claim if succeeds {
+    has_one_column(text, "route") and has_one_column(text, column)
+  }
+
   claim if has_columns(text, column) { succeeds and result.is_rest_valid() }
 
   reader = csv.named_reader(text, ',') catch e { fail invalid_csv(e) }
