@@ -17,7 +17,7 @@
 ## Other rules
 - Current timers, `--min` and `--max` have to be whole tenths above zero too. Others are rejected, and not rounded.
 - A bad row stops the run with its line number. That includes a blank delay, a route listed twice, and a record for a route that isn't listed.
-- A header that repeats a name is rejected, even for a column that isn't used. Of two that differ only in the spaces around them, the first is used.
+- A header that names a used column twice is rejected, whatever spaces are around the names. Other columns may share a name.
 - Route names and the word `failed` are case-sensitive. Spaces around a cell are ignored.
 - A delay needs its unit, and a digit on each side of any point. Only seconds may have a point, and digits past the third have to be zeros.
 - Failures count toward the minimum of records.

@@ -43,7 +43,8 @@ Proved about delays and timers:
 Proved about the files, from their text on:
 - The routes are those of the routes file, in its order, each with its own timer.
 - Each record is counted once, for the route that it names, as a failure or as exactly its delay. None is dropped.
-- Valid CSV is accepted, if it has the two columns and every row is valid. The routes file also needs at least one route, and none twice.
+- Valid CSV is accepted, if it has each of the two columns once and every row is valid. The routes file also needs at least one route, and none twice.
+- A file that lacks one of its two columns, or has one twice, is rejected.
 
 Proved about tuning:
 - Every chosen timer is a whole number of tenths of a second, within the minimum and the maximum.

@@ -50,6 +50,9 @@ test "columns that aren't used may share a name" {
 
 test "a column that's used can't be named twice, even with other spaces around it" {
   header = each("route, delay,delay", "route,delay,delay", "route,delay, route")
-  expect read_both("{header}\na,2s,failed\n") fails InvalidInput { .. }
-  expect read_routes("route,timer, timer\na,4s,9s\n") fails InvalidInput { .. }
+  expect read_both("{header}\na,2s,failed\n") fails InvalidInput { line: none, .. }
+  expect read_routes("route,timer, timer\na,4s,9s\n") fails InvalidInput {
+    message: "the header has more than one \"timer\" column",
+    ..,
+  }
 }

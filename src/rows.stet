@@ -40,10 +40,10 @@ spec fn entry_of(row: [List<u8>], route_at: Int, cell_at: Int) -> Entry {
 
 // Goes through a file's rows, and gives each one's route and its cell in one other column, without
 // surrounding spaces.
-pub type Rows { reader: csv.Reader, route_at: Int, cell_at: Int }
+pub type Rows { reader: csv.Reader, width: Int, route_at: Int, cell_at: Int }
   claim @reader.separator_byte() == ',' and not @reader.is_exact()
-  claim @reader.max_cells >= @reader.names.size
-  claim 0 <= @route_at < @reader.names.size and 0 <= @cell_at < @reader.names.size
+  claim @reader.names.size == 0 and @reader.max_cells == system.no_limit
+  claim 0 <= @route_at < @width and 0 <= @cell_at < @width
 
 pub spec fn Rows.current(self) -> Entry {
   entry_of(@reader.row.map(cell => cell.bytes), @route_at, @cell_at)
@@ -56,12 +56,12 @@ pub spec fn Rows.remaining(self) -> [Entry] {
 pub spec fn Rows.is_rest_valid(self) -> Bool {
   not @reader.has_failed()
     and csv.is_table(@reader.remaining(), ',', @reader.max_cells)
-    and every row in csv.table_of(@reader.remaining(), ',') { row.size == @reader.names.size }
+    and every row in csv.table_of(@reader.remaining(), ',') { row.size == @width }
 }
 
 pub spec fn Rows.bytes_left(self) -> Int { @reader.remaining().size }
 
-pub spec fn Rows.has_row(self) -> Bool { @reader.row.size == @reader.names.size }
+pub spec fn Rows.has_row(self) -> Bool { @reader.row.size == @width }
 
 pub fn Rows.new(text: Str, column: Str) -> Rows {
   claim if succeeds { result.remaining() == entries(text, column) }
@@ -71,11 +71,15 @@ pub fn Rows.new(text: Str, column: Str) -> Rows {
 
   claim if has_columns(text, column) { succeeds and result.is_rest_valid() }
 
-  reader = csv.named_reader(text, ',') catch e { fail invalid_csv(e) }
-  proof csv.table_splits_at_first_record(reader.names, csv.without_bom(text, true), ',')
-  route_at = find_column(reader.names, "route")
-  cell_at = find_column(reader.names, column)
-  Rows { reader, route_at, cell_at }
+  // A `named_reader` would refuse a repeated name, even for columns that aren't used.
+  var reader = csv.reader(text, ',')
+  _ = reader.next() catch e { fail invalid_csv(e) }
+  prove (csv.table_of(csv.without_bom(text, true), ',').first() else [])
+    == reader.row.map(name => name.bytes)
+  route_at = find_column(reader.row, "route")
+  cell_at = find_column(reader.row, column)
+  width = reader.row.size
+  Rows { reader, width, route_at, cell_at }
 }
 
 // Moves to the next row, and returns false if there's none.
@@ -88,7 +92,12 @@ pub fn Rows.next(edit self) -> Bool {
   claim if succeeds and result { @bytes_left() < (old self).bytes_left() }
   claim if (old self).is_rest_valid() { succeeds and @is_rest_valid() }
 
-  @reader.next() catch e { fail invalid_csv(e) }
+  has_moved = @reader.next() catch e { fail invalid_csv(e) }
+  if has_moved and @reader.row.size != @width {
+    fail @mistake("a row has a different number of cells than the header")
+  }
+
+  has_moved
 }
 
 // Returns the current row's route and its other cell.
@@ -111,6 +120,12 @@ fn invalid_csv(error: csv.ParseError) -> InvalidInput {
 }
 
 fn find_column(header: [Text], column: Str) -> Int {
+  claim succeeds == (header.map(name => name.bytes).count(name => name.trim() == column) == 1)
+
+  if header.count(name => name.trim() == column) > 1 {
+    fail InvalidInput { line: none, message: "the header has more than one \"{column}\" column" }
+  }
+
   header.find_where(name => name.trim() == column)
     else fail InvalidInput { line: none, message: "the header has no \"{column}\" column" }
 }
