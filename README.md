@@ -15,9 +15,9 @@ Fits each route's post-dial delays from call records, and chooses the failover t
     Expected setup time: 4.414s before, 3.213s after
     Dials that no route answers: 0.21% before, 0.18% after
 
-Both files are CSV with a header, and other columns are ignored.
+Both files are CSV in UTF-8 with a header, and other columns are ignored.
 - The routes have the columns `route` and `timer`: each route's current timer, in priority order.
-- The records have the columns `route` and `delay`, with a row for each attempt. The delay is written as `2.35s` or `2350ms`, or is `failed`. Give `-` to read them from standard input.
+- The records have the columns `route` and `delay`, with a row for each attempt. The delay is written as `2.35s` or `2350ms`, or is `failed`. Give `-` to read them from standard input. A route's records should all have been made with one timer.
 
 | Option | Default | Meaning |
 |-|-|-|
@@ -64,7 +64,7 @@ Only tested:
 - The fit: against known distributions and a plainly written likelihood, for convergence over sweeps of inputs, and that a few answers past the timer barely move it.
 - The expected setup time, against simulated calls, and that dropping calls doesn't count as fast.
 - That no allowed timers are faster, to one part in a billion, and that no timer could be shortened without losing answers. Both are checked by trying all timers on small networks.
-- Parsing the options, their defaults, opening the files, the exit codes, and the messages with their line numbers and route names.
-- The table's headings and layout, its `median` and `spread`, and the lines below it.
+- Parsing the options, their defaults, opening the files, that the command refuses nothing else, the exit codes, and the messages with their line numbers and route names.
+- The table's headings and layout, its `median` and `spread`, the words after `extrapolated`, and the lines below it.
 
 Checked at run time: that Newton's method converged. The program panics if it didn't, so that could still turn away valid input, though no such input is known. It's proved that nothing else panics, from reading the files to printing the report.
