@@ -1,10 +1,6 @@
 # Notes
 
 ## Open questions
-- **What if a kept timer breaks another rule?** A route with too few records keeps its timer, but that timer may be outside the limits, or longer than a kept timer above it. No answer then meets the spec, so the command names the routes, prints no timers and exits with 1.
-- **What does a call cost when no route answers it?** If it cost nothing, the shortest timers would always win, by dropping every call. So the caller redials after a pause (`--redial`), and the setup time runs until a route answers.
-- **What is a failure?** The records give it no time. It's taken as silence until the route's current timer ran out, so it may be a call that would have been answered later. A route that rejects calls at once is therefore costed as if it had used its whole timer.
-- **Can one route's records span a change of its timer?** They don't say which timer each failure had, so all are given the same one. If 90% were made with 3s and 10% with 12s, a route that should get 7.7s gets 4.2s, with no remark. With under 100 answers, a single late one can do that. A column for each attempt's timer would settle it. Until then, give only records made with one timer.
 - **Should the report warn when the curve doesn't match the records?** Delays are taken to be lognormal, and nothing checks that. Adding 3% of instant answers to a 3s route takes its timer from 6.6s to the maximum. The report could compare the fit with the records and warn, or the fit could leave out instant answers.
 - **How far may a timer grow past the records?** If the fit finds that a route answers every call in the end, its timer can go to the maximum, marked `extrapolated`. For a route that answers 90% of calls, under a timer that cuts off half of those, that happens in two of five runs on 200 records. The alternative is to limit the growth in one run.
 
@@ -24,9 +20,13 @@
 - Route names and the word `failed` are case-sensitive. Spaces around a cell are ignored.
 - A delay needs its unit, and a digit on each side of any point. Only seconds may have a point, and digits past the third have to be zeros.
 - Failures count toward the minimum of records.
+- If kept timers are outside the limits or increase down the order, the command names the routes, prints no timers and exits with 1.
+- A call that no route answers is redialed after `--redial`, and its setup time runs until a route answers.
+- A bare `failed` is silence until its route's cutoff, so it may be a call that would have been answered later. A route that rejects calls at once is costed as if it had used its whole timer.
+- The records can't show a change of timer, so all of a route's failures have one cutoff.
 - A route that keeps its timer isn't fitted. The expected times take it to repeat its records and one more failure, so a route with no records counts as never answering.
 - A route with enough records and no answers gets the same timer as the route below it, or the minimum if it's last.
-- A route's failures count as silence until its current timer. If over 1% of its delays are longer, they count as silence until the 99th percentile of its delays. The fit takes any answer after that time as a failure too, though the `failed` column doesn't.
+- A route's cutoff is its current timer. If over 1% of its delays are longer, it's the 99th percentile of its delays. The fit takes any answer after that time as a failure too, though the `failed` column doesn't.
 - The fit counts a delay under 50 ms as 50 ms. The spread is at least 0.5 divided by the square root of the number of answers, so equal delays can be fitted.
 - Of equally good timers for a route, the shortest is chosen. They're judged by the calls that reach that route, however few those are.
 - A timer is marked `extrapolated` only if it has grown, and is longer than at least 99% of the delays recorded for its route.

@@ -17,7 +17,9 @@ Fits each route's post-dial delays from call records, and chooses the failover t
 
 Both files are CSV in UTF-8 with a header, and other columns are ignored.
 - The routes have the columns `route` and `timer`: each route's current timer, in priority order.
-- The records have the columns `route` and `delay`, with a row for each attempt. The delay is written as `2.35s` or `2350ms`, or is `failed`. Give `-` to read them from standard input. A route's records should all have been made with one timer.
+- The records have the columns `route` and `delay`, with a row for each attempt. The delay is written as `2.35s` or `2350ms`, or is `failed`. Give `-` to read them from standard input.
+
+A route's records should all have been made with one timer. They can't show a change of timer, so all its failures count as silence for the same time, its *cutoff*, and records that span a change can give a poor timer with no remark.
 
 | Option | Default | Meaning |
 |-|-|-|
