@@ -218,3 +218,61 @@ test "one answer past the timer doesn't change how thousands of failures are rea
     expect found[4..8] == clean[4..8]  // The spread, both timers and the remark.
   })
 }
+
+fn records_of(route: Str, delays: [Int], failures: Size) -> Text {
+  delays.map(ms => "{route},{ms}ms\n").join("") + "{route},failed\n".repeat(failures)
+}
+
+// `routes` and `records` are the rows of the two files.
+fn expect_report(routes: Str, records: Str, expected: Str, command: Str = "routes records") {
+  scenarios.run(main, autostart: false, () => {
+    write_file("routes", "route,timer\n{routes}")
+    write_file("records", "route,delay\n{records}")
+    expect run_command(command) == CommandResult { stdout: expected }
+  })
+}
+
+test "three false ringbacks in a hundred records don't stretch the timers" with scenarios {
+  north = [
+    0, 20, 100, 1030, 1160, 1240, 1300, 1350, 1390, 1420, 1460, 1490, 1510, 1540, 1570, 1590, 1620,
+    1640, 1660, 1680, 1700, 1720, 1740, 1760, 1780, 1800, 1820, 1840, 1860, 1880, 1890, 1910, 1930,
+    1950, 1970, 1980, 2000, 2020, 2040, 2060, 2070, 2090, 2110, 2130, 2140, 2160, 2180, 2200, 2220,
+    2240, 2260, 2280, 2300, 2310, 2330, 2360, 2380, 2400, 2420, 2440, 2460, 2480, 2510, 2530, 2560,
+    2580, 2610, 2630, 2660, 2690, 2720, 2740, 2780, 2810, 2840, 2880, 2910, 2950, 3000, 3040, 3090,
+    3140, 3200, 3260, 3330, 3400, 3490, 3600, 3730, 3900, 4160, 4710,
+  ]
+  south = [
+    0, 20, 100, 1220, 1370, 1470, 1530, 1590, 1640, 1680, 1720, 1760, 1790, 1820, 1850, 1880, 1910,
+    1940, 1960, 1990, 2010, 2040, 2060, 2080, 2110, 2130, 2150, 2170, 2200, 2220, 2240, 2260, 2280,
+    2300, 2320, 2340, 2370, 2390, 2410, 2430, 2450, 2470, 2490, 2510, 2530, 2560, 2580, 2600, 2620,
+    2640, 2670, 2690, 2710, 2740, 2760, 2780, 2810, 2830, 2860, 2880, 2910, 2940, 2960, 2990, 3020,
+    3050, 3080, 3110, 3140, 3170, 3210, 3240, 3280, 3320, 3360, 3400, 3440, 3490, 3540, 3590, 3650,
+    3710, 3780, 3850, 3930, 4020, 4130, 4250, 4410, 4610, 4920, 5560,
+  ]
+  expected = """
+    route  records  failed  median  spread  before  after
+    north      100       8  2.201s    0.30    6.0s   4.6s
+    south      100       8  2.607s    0.30    6.0s   4.6s
+
+    Expected setup time: 2.842s before, 2.766s after
+    Dials that no route answers: 0.64% before, 0.89% after
+
+    """
+  records = records_of("north", north, 8) + records_of("south", south, 8)
+  expect_report("north,6.0s\nsouth,6.0s\n", records, expected)
+}
+
+test "a route whose answers are all within 0.1s has no curve, but is tuned" with scenarios {
+  expected = """
+    route  records  failed  median  spread  before  after
+    loop        10       7       -       -    5.0s   1.0s
+    edge        10       2  0.180s    0.39    5.0s   1.0s
+
+    Expected setup time: 6.949s before, 2.864s after
+    Dials that no route answers: 14.55% before, 14.55% after
+
+    """
+  records = records_of("loop", [0, 50, 100], 7)
+    + records_of("edge", [100, 101, 120, 150, 180, 220, 260, 330], 2)
+  expect_report("loop,5.0s\nedge,5.0s\n", records, expected, "routes records --min-records 10")
+}
