@@ -134,3 +134,19 @@ test "a few answers past the timer, however late, barely change the tuning" (see
   expect forecast.forecast(expected.models, found.timers, redial).setup
     < 1.02 * expected.after.setup
 }
+
+test "instant answers, however many, only take their own share of a route's calls" (seed: Int) {
+  var rng = random.new(seed)
+  clean = route_with(2000 + rng.below(1000), 30 + rng.below(60))
+  instants = List.filled_by(1 + rng.below([5, 100, 5000][rng.below(3)]), _ => rng.below(101))
+  mixed = Route { ..clean, delays: instants.map(ms => Delay { ms }) + clean.delays }
+
+  without = tune([clean], settings).models[0]
+  model = tune([mixed], settings).models[0]
+  (others, calls) = (F64(clean.record_count()), F64(mixed.record_count()))
+  for tenths in 1..=300 {
+    (rest, found) = (without.attempt(Timer { tenths }), model.attempt(Timer { tenths }))
+    expect (found.answered - (F64(instants.size) + others * rest.answered) / calls).abs() < 1e-9
+    expect (found.wait - (F64(instants.sum()) / 1000.0 + others * rest.wait) / calls).abs() < 1e-9
+  }
+}
