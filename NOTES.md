@@ -1,7 +1,7 @@
 # Notes
 
 ## Open questions
-- **Should the report warn when the curve doesn't match the records?** Delays are taken to be lognormal, and nothing checks that. Adding 3% of instant answers to a 3s route takes its timer from 6.6s to the maximum. The report could compare the fit with the records and warn, or the fit could leave out instant answers.
+- **Should the report warn when the curve doesn't match the records?** Delays are taken to be lognormal, and nothing checks that.
 - **How far may a timer grow past the records?** If the fit finds that a route answers every call in the end, its timer can go to the maximum, marked `extrapolated`. For a route that answers 90% of calls, under a timer that cuts off half of those, that happens in two of five runs on 200 records. The alternative is to limit the growth in one run.
 
 ## Rules that must always hold
@@ -27,7 +27,9 @@
 - A route that keeps its timer isn't fitted. The expected times take it to repeat its records and one more failure, so a route with no records counts as never answering.
 - A route with enough records and no answers gets the same timer as the route below it, or the minimum if it's last.
 - A route's cutoff is its current timer. If over 1% of its delays are longer, it's the 99th percentile of its delays. The fit takes any answer after that time as a failure too, though the `failed` column doesn't.
-- The fit counts a delay under 50 ms as 50 ms. The spread is at least 0.5 divided by the square root of the number of answers, so equal delays can be fitted.
+- Instant answers are left out of the curve and the cutoff. Everywhere else they count as records, answers and recorded delays.
+- A route whose answers are all instant is tuned, but is forecast as a kept route is, and shows `-` for `median` and `spread`.
+- The spread is at least 0.5 divided by the square root of the number of answers in the curve, so equal delays can be fitted.
 - Of equally good timers for a route, the shortest is chosen. They're judged by the calls that reach that route, however few those are.
 - A timer is marked `extrapolated` only if it has grown, and is longer than at least 99% of the delays recorded for its route.
 - If no route is expected to answer, the setup time is printed as `unknown`.

@@ -32,6 +32,8 @@ It exits with 1 if the timers that have to be kept are outside the limits or inc
 ## How it chooses
 Each route is taken to answer some share of its calls after a lognormal delay, independently of the other routes. Newton's method finds the likeliest fit, allowing for failures that were only answers too late for the current timer. `median` is the fitted median delay, and `spread` is the standard deviation of the delay's logarithm.
 
+An answer within 0.1s, such as a false ringback, is *instant*. The curve is fitted without those records, so `median` and `spread` describe the other answers. The route is taken to answer that share of its calls at their recorded delays, and the curve gives the rest.
+
 An unanswered attempt costs its whole timer. A caller whom no route answers redials from the top, and the setup time includes that. The search finds the least expected setup time among all timers that follow the rules. A timer marked `extrapolated` relies on the fitted curve past the end of the records, so tune again once you have records made with it.
 
 Thirty million records of 10,000 routes take about 3 seconds and 750 MB.
@@ -63,7 +65,7 @@ Proved about the report:
 The proofs start from the parsed options and the files' text, and stop at the cells that are handed to the library that lines up the table. They rely on the claims of Stet's own libraries, including what counts as CSV, and suppose that memory doesn't run out.
 
 Only tested:
-- The fit: against known distributions and a plainly written likelihood, for convergence over sweeps of inputs, and that a few answers past the timer barely move it.
+- The fit: against known distributions and a plainly written likelihood, for convergence over sweeps of inputs, that a few answers past the timer barely move it, and that instant answers only take their own share of the calls.
 - The expected setup time, against simulated calls, and that dropping calls doesn't count as fast.
 - That no allowed timers are faster, to one part in a billion, and that no timer could be shortened without losing answers. Both are checked by trying all timers on small networks.
 - Parsing the options, their defaults, opening the files, that the command refuses nothing else, the exit codes, and the messages with their line numbers and route names.

@@ -3,30 +3,36 @@
 // A route answers some share of its calls, after a lognormal delay, and never answers the rest.
 // The records can't show delays past the cutoff at which the network gave up, so a failure is
 // either a call that would never be answered or one that would have been answered late.
+//
+// Instant answers, such as false ringbacks, are left out of that curve, since on a logarithmic
+// scale one of them outweighs hundreds of ordinary delays. They're taken to happen again as
+// recorded.
 import extra/dual { Elementary }
+import ./answers { Answers }
 import ./delay { Delay }
 import ./newton
 
-// `log_median` and `spread` are the mean and the deviation of the delay's logarithm, in seconds.
-pub data Fit { answer_share: F64, log_median: F64, spread: F64 }
+// The first three describe the calls that aren't answered instantly. `log_median` and `spread` are
+// the mean and the deviation of the delay's logarithm, in seconds.
+pub data Fit { answer_share: F64, log_median: F64, spread: F64, instant: Answers = Answers {} }
 
-// A delay of zero has no logarithm, and one near zero would outweigh hundreds of ordinary ones.
-// No timer can tell apart delays under half a tenth of a second, so the fit doesn't either.
-const min_seconds = 0.05
+// No timer is shorter than this, so an instant answer is always in time.
+pub fn is_instant(delay: Delay) -> Bool { delay.ms <= 100 }
 
 // Equal delays would fit a spread of zero. With this floor on the sum of squared deviations, one
 // delay gives a spread of 0.5, and the spread narrows as more of them agree.
 const min_squared_deviations = 0.25
 
 pub fn fit(delays: [Delay], failures: Size, timer: F64) -> Fit {
-  require not delays.is_empty()
+  require not delays.all(is_instant)
 
   // An answer past the cutoff counts as the failure that it would have been for other calls.
   cutoff = cutoff_of(delays, timer)
+  instants = delays.filter(is_instant)
   logs = delays
-    .filter(delay => delay.seconds() <= cutoff)
-    .map(delay => max(delay.seconds(), min_seconds).ln())
-  unanswered = F64(failures) + F64(delays.size - logs.size)
+    .filter(delay => not is_instant(delay) and delay.seconds() <= cutoff)
+    .map(delay => delay.seconds().ln())
+  unanswered = F64(failures) + F64(delays.size - instants.size - logs.size)
   count = F64(logs.size)
   mean = logs.sum() / count
   deviation = (max(logs.sum(log => (log - mean).powi(2)), min_squared_deviations) / count).sqrt()
@@ -37,6 +43,7 @@ pub fn fit(delays: [Delay], failures: Size, timer: F64) -> Fit {
     answer_share: sample.answer_share(best),
     log_median: mean + deviation * best.x,
     spread: deviation * best.y.exp(),
+    instant: Answers.among(instants, delays.size + failures),
   }
 }
 
@@ -47,7 +54,7 @@ pub fn max_strays(answers: Size) -> Size { answers / 100 }
 // longer to be strays, which shows that the records were made with a longer one.
 fn cutoff_of(delays: [Delay], timer: F64) -> F64 {
   late = delays.filter(delay => delay.seconds() > timer).sorted_by(delay => -delay.ms)
-  late.get(max_strays(delays.size))?.seconds() else timer
+  late.get(max_strays(delays.count(delay => not is_instant(delay))))?.seconds() else timer
 }
 
 // This has a name so that a claim can allow this one panic and no other.
@@ -90,14 +97,19 @@ fn normal_cdf<T: Elementary>(z: T) -> T { 0.5 * (-z * 0.5.sqrt()).erfc() }
 pub fn Fit.median(self) -> F64 { @log_median.exp() }
 
 // The chance that the route answers within `timer` seconds.
-pub fn Fit.answer_chance(self, timer: F64) -> F64 { @answer_share * normal_cdf(@z_score(timer)) }
+pub fn Fit.answer_chance(self, timer: F64) -> F64 {
+  @instant.share + (1.0 - @instant.share) * @curve_chance(timer)
+}
+
+// The same, for a call that isn't answered instantly.
+fn Fit.curve_chance(self, timer: F64) -> F64 { @answer_share * normal_cdf(@z_score(timer)) }
 
 // The mean seconds that a call spends on the route, until it's answered or the timer runs out.
 pub fn Fit.mean_wait(self, timer: F64) -> F64 {
   // This product is taken in logarithms, since with a wide spread its first factor overflows.
   log_mean = @log_median + @spread * @spread / 2.0
   until_answer = (log_mean + normal_cdf(@z_score(timer) - @spread).ln()).exp()
-  @answer_share * until_answer + (1.0 - @answer_chance(timer)) * timer
+  @instant.mean_wait(@answer_share * until_answer + (1.0 - @curve_chance(timer)) * timer)
 }
 
 fn Fit.z_score(self, seconds: F64) -> F64 { (seconds.ln() - @log_median) / @spread }

@@ -83,15 +83,17 @@ test "any records give chances and waits that make sense" (
   failures: u32,
   tenths: u16,
 ) {
+  if is_instant(first) and rest.all(is_instant) { return }  // Such a route isn't fitted.
   timer = (F64(tenths) + 1.0) / 10.0
   found = fit([first] + rest, failures, timer)
   expect 0.0 <= found.answer_chance(timer) <= 1.0
   expect 0.0 < found.mean_wait(timer) <= timer * (1.0 + 1e-12)
 }
 
-test "equal delays, and delays of zero, can be fitted" {
+test "equal delays can be fitted, beside delays of zero too" {
   expect (fit(List.filled(100, Delay { ms: 2000 }), 10, 8.0).median() - 2.0).abs() < 1e-9
-  expect fit(List.filled(100, Delay { ms: 0 }), 0, 8.0).answer_chance(0.1) > 0.999
+  zeros = List.filled(99, Delay { ms: 0 })
+  expect (fit(zeros + [Delay { ms: 2000 }], 0, 8.0).answer_chance(0.1) - 0.99).abs() < 1e-9
 }
 
 test "the mean wait is the area under the chance of still waiting" {
@@ -130,9 +132,9 @@ test "Newton's method converges where the likeliest share is just about all call
   }
 }
 
-test "a delay under 50 ms is fitted as 50 ms" {
-  expect (fit([Delay { ms: each(0, 49, 50) }], 0, 8.0).median() - 0.05).abs() < 1e-12
-  expect (fit([Delay { ms: 51 }], 0, 8.0).median() - 0.051).abs() < 1e-12
+test "the curve leaves out a delay of up to 100 ms, and no longer one" {
+  found = fit([Delay { ms: each(0, 50, 100) }, Delay { ms: 101 }], 0, 8.0)
+  expect (found.median() - 0.101).abs() < 1e-12 and found.instant.share == 0.5
 }
 
 test "equal delays get a spread of 0.5 over the square root of their number" {
@@ -153,4 +155,10 @@ test "more answers past the timer than that move the cutoff, but only as far as 
 
   // With 199 answers, only one can be a stray.
   expect fit(strays + delays[1..], 50, 3.0) == fit(strays[1..] + delays[1..], 51, 9.0)
+}
+
+test "instant answers don't count toward the hundred that allow a stray" {
+  delays = List.filled_by(98, at => Delay { ms: 1030 + 10 * at }) + [Delay { ms: 9000 }]
+  found = fit(List.filled(500, Delay { ms: 100 }) + delays, 50, 3.0)
+  expect Fit { ..found, instant: Answers {} } == fit(delays, 50, 9.0)
 }

@@ -1,10 +1,22 @@
 // Predicts how long calls take to set up with a given set of timers.
+import ./answers { Answers }
 import ./delay { Delay }
 import ./fit { Fit }
 import ./timer { Timer }
 
 // How a route treats calls. One that has no fit is taken to repeat its records.
-pub type Model = fitted(Fit) | recorded(delays: List<Delay>, failures: Size)
+pub type Model =
+  | fitted(Fit)
+  | recorded(delays: List<Delay>, failures: Size)
+  | instant(Answers)  // As `recorded`, but added up just once, since every timer gets them all.
+
+pub fn Model.all_instant(delays: [Delay], failures: Size) -> Model {
+  :instant(repeated(delays, delays.size + failures))
+}
+
+// One more failure is counted, so that a few lucky records don't make a route look perfect, and a
+// route with no records isn't relied on at all.
+fn repeated(in_time: [Delay], records: Int) -> Answers { Answers.among(in_time, records + 1) }
 
 // What happens to the calls that reach a route: the share that it answers, and the mean seconds
 // that they spend on it.
@@ -15,14 +27,16 @@ pub fn Model.attempt(self, timer: Timer) -> Attempt {
   match self {
     :fitted(curve) => Attempt { answered: curve.answer_chance(limit), wait: curve.mean_wait(limit) }
     :recorded(delays, failures) => {
-      // One more failure is counted, so that a few lucky records don't make a route look perfect,
-      // and a route with no records isn't relied on at all.
-      calls = F64(delays.size + failures + 1)
-      in_time = delays.map(delay => delay.seconds()).filter(seconds => seconds <= limit)
-      answered = F64(in_time.size) / calls
-      Attempt { answered, wait: in_time.sum() / calls + (1.0 - answered) * limit }
+      in_time = delays.filter(delay => delay.seconds() <= limit)
+      Attempt.of(repeated(in_time, delays.size + failures), limit)
     }
+    :instant(in_time) => Attempt.of(in_time, limit)
   }
+}
+
+// These answers come in time, and every other call waits for `limit` seconds.
+fn Attempt.of(in_time: Answers, limit: F64) -> Attempt {
+  Attempt { answered: in_time.share, wait: in_time.mean_wait(limit) }
 }
 
 // `setup` is the mean seconds from dialing until a route answers, and is infinite if none ever

@@ -5,6 +5,13 @@ test "a route without a fit repeats its records, and one more failure" {
   expect model.attempt(Timer { tenths: 40 }) == Attempt { answered: 0.5, wait: 3.25 }
 }
 
+test "a route whose answers are all instant is forecast as a kept route is" {
+  delays = [Delay { ms: 0 }, Delay { ms: 35 }, Delay { ms: 100 }]
+  (failures, timer) = (each(0, 7), Timer { tenths: each(1, 2, 300) })
+  expect Model.all_instant(delays, failures).attempt(timer)
+    == Model.recorded(delays, failures).attempt(timer)
+}
+
 test "a call that no route answers is dialed again" {
   // Half the dials take 1s and are answered. The others take 4s, and a pause of 10s.
   model = Model.recorded([Delay { ms: 1000 }], 0)

@@ -83,7 +83,7 @@ fn route_row(route: Route, model: Model, new_timer: Timer, settings: Settings) -
 fn fit_cells(model: Model) -> List<Text> {
   match model {
     :fitted(curve) => [seconds(curve.median()), curve.spread.to_fixed(2)]
-    :recorded(_, _) => ["-", "-"]
+    :recorded(_, _) | :instant(_) => ["-", "-"]
   }
 }
 

@@ -59,6 +59,8 @@ pub fn tune(routes: [Route], settings: Settings) -> Tuning {
 fn model_of(route: Route, settings: Settings) -> Model {
   if keeps_timer(route, settings) or route.delays.is_empty() {
     :recorded(route.delays, route.failures)
+  } else if route.delays.all(fit.is_instant) {
+    Model.all_instant(route.delays, route.failures)
   } else {
     :fitted(fit.fit(route.delays, route.failures, route.timer.seconds()))
   }

@@ -98,8 +98,10 @@ test "no allowed timers are better, going by the fit of each route's own records
   for route in routes {
     has_enough = route.delays.size + route.failures >= min_records
     kept.push(if has_enough { none } else { some(route.timer) })
-    if has_enough and route.delays.size > 0 {
+    if has_enough and route.delays.any(delay => delay.ms > 100) {
       models.push(:fitted(fit.fit(route.delays, route.failures, F64(route.timer.tenths) / 10.0)))
+    } else if has_enough and route.delays.size > 0 {
+      models.push(Model.all_instant(route.delays, route.failures))
     } else {
       models.push(:recorded(route.delays, route.failures))
     }
