@@ -276,3 +276,45 @@ test "a route whose answers are all within 0.1s has no curve, but is tuned" with
     + records_of("edge", [100, 101, 120, 150, 180, 220, 260, 330], 2)
   expect_report("loop,5.0s\nedge,5.0s\n", records, expected, "routes records --min-records 10")
 }
+
+test "two clusters of delays don't get a timer between them" with scenarios {
+  delays = [
+    920, 1010, 1050, 1090, 1110, 1140, 1160, 1180, 1200, 1210, 1230, 1240, 1260, 1270, 1290, 1300,
+    1310, 1320, 1340, 1350, 1360, 1370, 1380, 1390, 1400, 1420, 1430, 1440, 1450, 1460, 1470, 1480,
+    1490, 1510, 1520, 1530, 1540, 1550, 1560, 1580, 1590, 1600, 1610, 1630, 1640, 1660, 1670, 1690,
+    1700, 1720, 1730, 1750, 1770, 1790, 1810, 1830, 1860, 1880, 1910, 1940, 1980, 2020, 2070, 2140,
+    2240, 2440, 5100, 5480, 5700, 5870, 6010, 6140, 6250, 6350, 6450, 6550, 6640, 6730, 6820, 6910,
+    7000, 7090, 7180, 7280, 7380, 7480, 7600, 7710, 7840, 7990, 8150, 8340, 8590, 8940, 9610,
+  ]
+  expected = """
+    route  records  failed  median  spread  before  after
+    east       100       5  2.502s    0.78   12.0s   2.3s  poor fit: tuned from its records
+    west       100       5  2.502s    0.78   12.0s   2.3s  poor fit: tuned from its records
+    south      100       5  2.502s    0.78   12.0s   2.3s  poor fit: tuned from its records
+
+    Expected setup time: 3.856s before, 3.202s after
+    Dials that no route answers: 0.01% before, 4.29% after
+
+    """
+  records = ["east", "west", "south"].map(route => records_of(route, delays, 5)).join("")
+  expect_report("east,12.0s\nwest,12.0s\nsouth,12.0s\n", records, expected)
+}
+
+test "a route that fits well, above a kept one, gets no remark" with scenarios {
+  north = [
+    930, 1090, 1190, 1270, 1340, 1400, 1450, 1510, 1560, 1600, 1650, 1700, 1740, 1790, 1830, 1880,
+    1930, 1980, 2020, 2070, 2130, 2180, 2240, 2290, 2360, 2420, 2490, 2570, 2660, 2750, 2860, 2990,
+    3150, 3360, 3670, 4320,
+  ]
+  expected = """
+    route  records  failed  median  spread  before  after
+    north       40       4  2.000s    0.34   12.0s   4.7s
+    sat          3       1       -       -    4.0s   4.0s  kept: fewer than 30 records
+
+    Expected setup time: 4.157s before, 3.447s after
+    Dials that no route answers: 5.00% before, 5.29% after
+
+    """
+  records = records_of("north", north, 4) + records_of("sat", [2500, 3100], 1)
+  expect_report("north,12.0s\nsat,4.0s\n", records, expected)
+}
