@@ -152,3 +152,32 @@ test "instant answers, however many, only take their own share of a route's call
     expect (found.wait - (F64(instants.sum()) / 1000.0 + others * rest.wait) / calls).abs() < 1e-9
   }
 }
+
+// A route whose delays come in up to three clusters. They may be instant, rounded to tenths or to
+// seconds, or past the timer.
+fn clustered_route(edit rng: random.Rng) -> Route {
+  var route = Route { name: "a", timer: Timer { tenths: 1 + rng.below(80) } }
+  (calls, unit) = ([12, 100, 1200][rng.below(3)], [1, 1, 100, 1000][rng.below(4)])
+  for _ in 0..=rng.below(3) {
+    (median_ms, spread) = (10.0.pow(1.8 + 2.0 * rng.float()), 0.5 * rng.float())
+    for _ in 0..=rng.below(calls) {
+      ms = (median_ms * (spread * rng.normal()).exp()).to_int() else panic("it's small")
+      route.delays.push(Delay { ms: ms.round_up(unit) })
+    }
+  }
+
+  route.failures = rng.below([1, 4, calls][rng.below(3)])
+  route
+}
+
+test "no forecast is far from the records, for any timer that they cover" (seed: Int) {
+  var rng = random.new(seed)
+  route = clustered_route(edit rng)
+  model = tune([route], Settings { ..settings, min_records: 1 }).models[0]
+  calls = F64(route.record_count())
+  for tenths in 1..=route.timer.tenths {
+    recorded = F64(route.delays.count(delay => delay.ms <= 100 * tenths)) / calls
+    gap = (model.attempt(Timer { tenths }).answered - recorded).abs()
+    expect gap <= max(0.05, 1.5 / calls.sqrt()) + 1e-9
+  }
+}
