@@ -1,7 +1,6 @@
 # Notes
 
 ## Open questions
-- **Should the report warn when the curve doesn't match the records?** Delays are taken to be lognormal, and nothing checks that.
 - **How far may a timer grow past the records?** If the fit finds that a route answers every call in the end, its timer can go to the maximum, marked `extrapolated`. For a route that answers 90% of calls, under a timer that cuts off half of those, that happens in two of five runs on 200 records. The alternative is to limit the growth in one run.
 
 ## Rules that must always hold
@@ -9,9 +8,10 @@
 2. No route gets a longer timer than a route above it.
 3. A route with too few records keeps its timer, and the report tells me so.
 4. A delay such as "2.35s" is read as exactly that many milliseconds, and text that isn't a delay is rejected.
-5. No other timers that meet rules 1 to 3 set up calls faster, going by the fitted delays.
+5. No other timers that meet rules 1 to 3 set up calls faster, going by the forecasts that the report uses.
 6. I'm only refused timers when none could meet rules 1 to 3.
 7. Dropping calls never counts as setting them up quickly.
+8. A row says `poor fit` exactly when its records contradict its curve, by the measure in README.md.
 
 ## Other rules
 - Current timers, `--min` and `--max` have to be whole tenths above zero too. Others are rejected, and not rounded.
@@ -30,6 +30,8 @@
 - Instant answers are left out of the curve and the cutoff. Everywhere else they count as records, answers and recorded delays.
 - A route whose answers are all instant is tuned, but is forecast as a kept route is, and shows `-` for `median` and `spread`.
 - The spread is at least 0.5 divided by the square root of the number of answers in the curve, so equal delays can be fitted.
+- A poorly fitted route repeats its records with no extra failure, in both forecasts. An answer past its cutoff counts as a call that's still unanswered there.
+- A row that's both extrapolated and a poor fit has the two remarks in that order, with `; ` between them.
 - Of equally good timers for a route, the shortest is chosen. They're judged by the calls that reach that route, however few those are.
 - A timer is marked `extrapolated` only if it has grown, and is longer than at least 99% of the delays recorded for its route.
 - If no route is expected to answer, the setup time is printed as `unknown`.

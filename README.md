@@ -34,6 +34,8 @@ Each route is taken to answer some share of its calls after a lognormal delay, i
 
 An answer within 0.1s, such as a false ringback, is *instant*. The curve is fitted without those records, so `median` and `spread` describe the other answers. The route is taken to answer that share of its calls at their recorded delays, and the curve gives the rest.
 
+A route is marked `poor fit` if, at some whole tenth up to its cutoff, the share of its records answered by then differs from the fitted chance by more than 0.05, and by more than 1.5 divided by the square root of its number of records. It's then taken to repeat its records up to its cutoff, and only the calls still unanswered there follow the curve. Two clusters of delays can cause this remark. So can delays that were rounded to whole seconds, which then give a rougher timer.
+
 An unanswered attempt costs its whole timer. A caller whom no route answers redials from the top, and the setup time includes that. The search finds the least expected setup time among all timers that follow the rules. A timer marked `extrapolated` relies on the fitted curve past the end of the records, so tune again once you have records made with it.
 
 Thirty million records of 10,000 routes take about 3 seconds and 750 MB.
@@ -61,11 +63,13 @@ Proved about the report:
 - It's the report of the routes that were read, and its timers meet those three rules for the options that were parsed. If the run succeeds, it's all that goes to standard output, and nothing goes there unless tuning succeeded.
 - Each route has one row, in order, with its own name, counts, current timer and new timer.
 - A row says `kept` exactly if the route has too few records. Any other says `never answered` exactly if all its records are failures, or else `extrapolated` exactly if its timer has grown and is longer than at least 99% of its recorded delays.
+- A row that's neither `kept` nor `never answered` says `poor fit` exactly if tuning judged its fit to be poor. That judgment is only tested.
 
 The proofs start from the parsed options and the files' text, and stop at the cells that are handed to the library that lines up the table. They rely on the claims of Stet's own libraries, including what counts as CSV, and suppose that memory doesn't run out.
 
 Only tested:
 - The fit: against known distributions and a plainly written likelihood, for convergence over sweeps of inputs, that a few answers past the timer barely move it, and that instant answers only take their own share of the calls.
+- Which routes fit poorly, and what they're forecast to do, against a plain version that tries every tenth.
 - The expected setup time, against simulated calls, and that dropping calls doesn't count as fast.
 - That no allowed timers are faster, to one part in a billion, and that no timer could be shortened without losing answers. Both are checked by trying all timers on small networks.
 - Parsing the options, their defaults, opening the files, that the command refuses nothing else, the exit codes, and the messages with their line numbers and route names.

@@ -52,7 +52,7 @@ pub fn max_strays(answers: Size) -> Size { answers / 100 }
 
 // The seconds that the route's failures were held for. That's `timer`, unless too many delays are
 // longer to be strays, which shows that the records were made with a longer one.
-fn cutoff_of(delays: [Delay], timer: F64) -> F64 {
+pub fn cutoff_of(delays: [Delay], timer: F64) -> F64 {
   late = delays.filter(delay => delay.seconds() > timer).sorted_by(delay => -delay.ms)
   late.get(max_strays(delays.count(delay => not is_instant(delay))))?.seconds() else timer
 }

@@ -2,11 +2,13 @@
 import ./answers { Answers }
 import ./delay { Delay }
 import ./fit { Fit }
+import ./tally { Tally }
 import ./timer { Timer }
 
 // How a route treats calls. One that has no fit is taken to repeat its records.
 pub type Model =
   | fitted(Fit)
+  | poorly_fitted(Fit, Tally)
   | recorded(delays: List<Delay>, failures: Size)
   | instant(Answers)  // As `recorded`, but added up just once, since every timer gets them all.
 
@@ -26,6 +28,10 @@ pub fn Model.attempt(self, timer: Timer) -> Attempt {
   limit = timer.seconds()
   match self {
     :fitted(curve) => Attempt { answered: curve.answer_chance(limit), wait: curve.mean_wait(limit) }
+    :poorly_fitted(curve, tally) => {
+      if limit <= tally.cutoff { return Attempt.of(tally.within(timer), limit) }
+      Attempt.of(tally.within(timer), tally.cutoff).extended(curve, tally.cutoff, limit)
+    }
     :recorded(delays, failures) => {
       in_time = delays.filter(delay => delay.seconds() <= limit)
       Attempt.of(repeated(in_time, delays.size + failures), limit)
@@ -37,6 +43,21 @@ pub fn Model.attempt(self, timer: Timer) -> Attempt {
 // These answers come in time, and every other call waits for `limit` seconds.
 fn Attempt.of(in_time: Answers, limit: F64) -> Attempt {
   Attempt { answered: in_time.share, wait: in_time.mean_wait(limit) }
+}
+
+// Lengthens an attempt from `cutoff` to `limit` seconds. The calls that it left unanswered go on as
+// the curve's own do.
+fn Attempt.extended(self, curve: Fit, cutoff: F64, limit: F64) -> Attempt {
+  if @answered == 1.0 { return self }
+
+  // A fit leaves at least as many calls unanswered as its records do, so this isn't zero.
+  waiting = 1.0 - curve.answer_chance(cutoff)
+  later_chance = (curve.answer_chance(limit) - curve.answer_chance(cutoff)) / waiting
+  later_wait = (curve.mean_wait(limit) - curve.mean_wait(cutoff)) / waiting
+  Attempt {
+    answered: @answered + (1.0 - @answered) * later_chance,
+    wait: @wait + (1.0 - @answered) * later_wait,
+  }
 }
 
 // `setup` is the mean seconds from dialing until a route answers, and is infinite if none ever

@@ -177,10 +177,11 @@ test "the printed table follows the rules, for any files and options" (
 test "by default, timers are from 1s to 30s, and tuning takes 30 records" with scenarios {
   with_example(() => {
     write_file("routes", "route,timer\nslow,60s\ndead,9s\nnew,1s\n")
-    records = "route,delay\n" + "slow,40s\ndead,failed\n".repeat(30) + "new,failed\n".repeat(29)
+    slow = records_of("slow", List.filled_by(30, at => 33_000 + 500 * at), 0)
+    records = "route,delay\n{slow}" + "dead,failed\n".repeat(30) + "new,failed\n".repeat(29)
     rows = run_command("routes -", input: records).stdout.lines()[1..4].map(line => "{line}")
     expect rows == [
-      "slow        30       0  40.000s    0.09   60.0s  30.0s",
+      "slow        30       0  40.016s    0.11   60.0s  30.0s",
       "dead        30      30        -       -    9.0s   1.0s  never answered",
       "new         29      29        -       -    1.0s   1.0s  kept: fewer than 30 records",
     ]

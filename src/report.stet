@@ -7,6 +7,7 @@ import ./timer { Conflict, Timer }
 import ./tune { Settings, Tuning }
 
 const alignments: [unicode.Align] = [:left, :right, :right, :right, :right, :right, :right]
+const poor_fit = "poor fit: tuned from its records"
 
 pub fn report(routes: [Route], tuning: Tuning, settings: Settings) -> Text {
   claim result.starts_with(unicode.format_table(table_rows(routes, tuning, settings), alignments))
@@ -30,7 +31,13 @@ spec fn remarks(row: [Text], word: [u8]) -> Bool {
 }
 
 // Whether the row has the remark that the route's records call for, and no other.
-spec fn has_right_remark(row: [Text], route: Route, new_timer: Timer, min_records: Int) -> Bool {
+spec fn has_right_remark(
+  row: [Text],
+  route: Route,
+  model: Model,
+  new_timer: Timer,
+  min_records: Int,
+) -> Bool {
   has_too_few = route.delays.size + route.failures < min_records
   is_past_records = new_timer.tenths > route.timer.tenths
     and 100 * route.delays.count(delay => delay.ms >= 100 * new_timer.tenths) <= route.delays.size
@@ -40,6 +47,10 @@ spec fn has_right_remark(row: [Text], route: Route, new_timer: Timer, min_record
     remarks(row, "never answered")
   } else if is_past_records {
     remarks(row, "extrapolated")
+      and row[7].bytes.ends_with("; poor fit: tuned from its records")
+        == (model is :poorly_fitted(_, _))
+  } else if model is :poorly_fitted(_, _) {
+    row.size == 8 and row[7] == "poor fit: tuned from its records"
   } else {
     row.size == 7
   }
@@ -50,7 +61,13 @@ fn table_rows(routes: [Route], tuning: Tuning, settings: Settings) -> List<List<
   claim result.size == 1 + routes.size
   claim every at, route in routes {
     shows_route(result[1 + at], route, tuning.timers[at])
-      and has_right_remark(result[1 + at], route, tuning.timers[at], settings.min_records)
+      and has_right_remark(
+        result[1 + at],
+        route,
+        tuning.models[at],
+        tuning.timers[at],
+        settings.min_records,
+      )
   }
 
   // A route is called kept exactly if it has too few records.
@@ -70,30 +87,36 @@ fn table_rows(routes: [Route], tuning: Tuning, settings: Settings) -> List<List<
 
 fn route_row(route: Route, model: Model, new_timer: Timer, settings: Settings) -> List<Text> {
   claim shows_route(result, route, new_timer)
-  claim has_right_remark(result, route, new_timer, settings.min_records)
+  claim has_right_remark(result, route, model, new_timer, settings.min_records)
   claim remarks(result, "kept") == (route.delays.size + route.failures < settings.min_records)
 
   counts: List<Text> = [route.name, "{route.record_count()}", "{route.failures}"]
   timers: List<Text> = ["{route.timer}", "{new_timer}"]
   var row = counts + fit_cells(model) + timers
-  if remark(route, new_timer, settings) is some(text) { row.push(text) }
+  if remark(route, model, new_timer, settings) is some(text) { row.push(text) }
   row
 }
 
 fn fit_cells(model: Model) -> List<Text> {
   match model {
-    :fitted(curve) => [seconds(curve.median()), curve.spread.to_fixed(2)]
+    :fitted(curve) | :poorly_fitted(curve, _) => [seconds(curve.median()), curve.spread.to_fixed(2)]
     :recorded(_, _) | :instant(_) => ["-", "-"]
   }
 }
 
-fn remark(route: Route, new_timer: Timer, settings: Settings) -> Text? {
+fn remark(route: Route, model: Model, new_timer: Timer, settings: Settings) -> Text? {
   if tune.keeps_timer(route, settings) {
     return "kept: fewer than {settings.min_records.with_noun("record", "records")}"
   }
 
   if route.delays.is_empty() { return "never answered" }
 
+  warning = extrapolation(route, new_timer)
+  if model is not :poorly_fitted(_, _) { return warning }
+  if warning is some(text) { "{text}; {poor_fit}" } else { poor_fit }
+}
+
+fn extrapolation(route: Route, new_timer: Timer) -> Text? {
   as_long = route.delays.count(delay => delay.ms / 100 >= new_timer.tenths)
   if new_timer.tenths <= route.timer.tenths or as_long > fit.max_strays(route.delays.size) {
     return none

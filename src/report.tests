@@ -1,5 +1,6 @@
 import ./delay { Delay }
 import ./forecast { Forecast }
+import ./tally { Tally }
 import ./timer { Limits }
 
 // The remark on a route whose timer goes from 4s to `new_tenths`, where two records are enough.
@@ -13,7 +14,7 @@ fn remark_for(delays: [Int], failures: Size, new_tenths: Int) -> Text? {
 
   limits = Limits { min: Timer { tenths: 1 }, max: Timer { tenths: 300 } }
   settings = Settings { limits, min_records: 2, redial: Delay { ms: 0 } }
-  remark(route, Timer { tenths: new_tenths }, settings)
+  remark(route, :recorded(route.delays, failures), Timer { tenths: new_tenths }, settings)
 }
 
 const extrapolated = "extrapolated: longer than any recorded delay"
@@ -41,6 +42,16 @@ test "a route that's kept or never answered isn't called extrapolated" {
   expect remark_for([], 1, 45) == "kept: fewer than 2 records"
   expect remark_for([], 2, 45) == "never answered"
   expect remark_for([1000], 1, 45) == extrapolated
+}
+
+test "a poor fit is remarked on, after any extrapolation" {
+  route = Route { name: "a", timer: Timer { tenths: 40 }, delays: [Delay { ms: 1000 }] }
+  model = Model.poorly_fitted(fit.fit(route.delays, 0, 4.0), Tally(route.delays, 0, 4.0))
+  limits = Limits { min: Timer { tenths: 1 }, max: Timer { tenths: 300 } }
+  settings = Settings { limits, min_records: 1, redial: Delay { ms: 0 } }
+  expect remark(route, model, Timer { tenths: 40 }, settings) == "poor fit: tuned from its records"
+  expect remark(route, model, Timer { tenths: 41 }, settings)
+    == "{extrapolated}; poor fit: tuned from its records"
 }
 
 // What the summary says after its two lines of figures.

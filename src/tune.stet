@@ -4,6 +4,7 @@ import ./fit
 import ./forecast { Forecast, Model }
 import ./routes { Route }
 import ./search
+import ./tally { Tally }
 import ./timer { Limits, Timer, follows_rules }
 
 pub data Settings { limits: Limits, min_records: Int, redial: Delay }
@@ -62,6 +63,8 @@ fn model_of(route: Route, settings: Settings) -> Model {
   } else if route.delays.all(fit.is_instant) {
     Model.all_instant(route.delays, route.failures)
   } else {
-    :fitted(fit.fit(route.delays, route.failures, route.timer.seconds()))
+    curve = fit.fit(route.delays, route.failures, route.timer.seconds())
+    tally = Tally(route.delays, route.failures, fit.cutoff_of(route.delays, route.timer.seconds()))
+    if tally.contradicts(curve) { :poorly_fitted(curve, tally) } else { :fitted(curve) }
   }
 }

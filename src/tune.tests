@@ -1,5 +1,6 @@
 import random
 import ./exhaustive
+import ./plain
 
 const settings = Settings {
   limits: Limits { min: Timer { tenths: 10 }, max: Timer { tenths: 300 } },
@@ -99,7 +100,11 @@ test "no allowed timers are better, going by the fit of each route's own records
     has_enough = route.delays.size + route.failures >= min_records
     kept.push(if has_enough { none } else { some(route.timer) })
     if has_enough and route.delays.any(delay => delay.ms > 100) {
-      models.push(:fitted(fit.fit(route.delays, route.failures, F64(route.timer.tenths) / 10.0)))
+      curve = fit.fit(route.delays, route.failures, F64(route.timer.tenths) / 10.0)
+      tally = Tally(route.delays, route.failures, F64(plain.cutoff_ms(route)) / 1000.0)
+      models.push(
+        if plain.is_poor_fit(route) { :poorly_fitted(curve, tally) } else { :fitted(curve) }
+      )
     } else if has_enough and route.delays.size > 0 {
       models.push(Model.all_instant(route.delays, route.failures))
     } else {
@@ -179,5 +184,19 @@ test "no forecast is far from the records, for any timer that they cover" (seed:
     recorded = F64(route.delays.count(delay => delay.ms <= 100 * tenths)) / calls
     gap = (model.attempt(Timer { tenths }).answered - recorded).abs()
     expect gap <= max(0.05, 1.5 / calls.sqrt()) + 1e-9
+  }
+}
+
+test "a fit is judged and forecast as the plain version says" (seed: Int) {
+  var rng = random.new(seed)
+  route = clustered_route(edit rng)
+  if route.delays.all(delay => delay.ms <= 100) { return }
+
+  model = model_of(route, Settings { ..settings, min_records: 1 })
+  expect (model is :poorly_fitted(_, _)) == plain.is_poor_fit(route)
+  for at, expected in plain.attempts(route, 200) {
+    found = model.attempt(Timer { tenths: at + 1 })
+    expect (found.answered - expected.answered).abs() < 1e-9 and 0.0 <= found.answered <= 1.0
+    expect (found.wait - expected.wait).abs() < 1e-9
   }
 }
