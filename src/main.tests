@@ -319,3 +319,68 @@ test "a route that fits well, above a kept one, gets no remark" with scenarios {
   records = records_of("north", north, 4) + records_of("sat", [2500, 3100], 1)
   expect_report("north,12.0s\nsat,4.0s\n", records, expected)
 }
+
+// The answers among 35 records that were made with a timer of 3s.
+const cut_short: List<Int> = [
+  1370, 1610, 1750, 1870, 1960, 2050, 2130, 2200, 2270, 2340, 2400, 2470, 2530, 2590, 2650, 2710,
+  2780, 2840, 2900, 2970,
+]
+
+test "a short timer doubles, and doesn't leap to the maximum" with scenarios {
+  expected = """
+    route  records  failed  median  spread  before  after
+    north       35      15  2.833s    0.32    3.0s   6.0s  extrapolated: longer than any recorded delay
+
+    Expected setup time: 12.090s before, 3.101s after
+    Dials that no route answers: 42.91% before, 0.96% after
+
+    """
+  expect_report("north,3.0s\n", records_of("north", cut_short, 15), expected)
+}
+
+test "a timer may grow to twice the longest from its route down" with scenarios {
+  spare = [
+    460, 540, 580, 620, 650, 680, 710, 730, 760, 780, 800, 820, 840, 860, 880, 900, 930, 950, 970,
+    990,
+  ]
+  expected = """
+    route  records  failed  median  spread  before  after
+    north       40      35  3.157s    0.39    2.0s   6.0s  extrapolated: longer than any recorded delay
+    south       35      15  2.833s    0.32    3.0s   6.0s  extrapolated: longer than any recorded delay
+    spare       50      30  0.944s    0.32    1.0s   2.0s  extrapolated: longer than any recorded delay
+
+    Expected setup time: 8.877s before, 3.498s after
+    Dials that no route answers: 22.65% before, 0.01% after
+
+    """
+  records = records_of("north", cut_short[..5], 35)
+    + records_of("south", cut_short, 15)
+    + records_of("spare", spare, 30)
+  expect_report("north,2.0s\nsouth,3.0s\nspare,1.0s\n", records, expected)
+}
+
+test "a minimum that more than doubles a timer is the bound instead" with scenarios {
+  expected = """
+    route  records  failed  median  spread  before  after
+    north       35      15  2.833s    0.32    3.0s   8.0s  extrapolated: longer than any recorded delay
+
+    Expected setup time: 12.090s before, 2.990s after
+    Dials that no route answers: 42.91% before, 0.06% after
+
+    """
+  records = records_of("north", cut_short, 15)
+  expect_report("north,3.0s\n", records, expected, "routes records --min 8s")
+}
+
+test "delays in whole seconds are a poor fit, and follow the curve past the cutoff" with scenarios {
+  delays = List.filled(6, 1000) + List.filled(54, 2000) + List.filled(60, 3000)
+  expected = """
+    route  records  failed  median  spread  before  after
+    whole      200      80  2.900s    0.36    3.0s   6.0s  extrapolated: longer than any recorded delay; poor fit: tuned from its records
+
+    Expected setup time: 11.117s before, 3.301s after
+    Dials that no route answers: 40.00% before, 1.77% after
+
+    """
+  expect_report("whole,3.0s\n", records_of("whole", delays, 80), expected)
+}
