@@ -81,6 +81,7 @@ fn run(options: Options) {
       and shown == listed
       and are_from(settings, options)
       and tune.is_acceptable(tuning.timers, shown, settings)
+      and tune.grows_gradually(tuning.timers, shown, settings)
   }
 
   claim if succeeds {

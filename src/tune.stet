@@ -16,7 +16,7 @@ pub fn keeps_timer(route: Route, settings: Settings) -> Bool {
   route.record_count() < settings.min_records
 }
 
-// All that the spec demands of the new timers, in terms of the engineer's own input.
+// All that SPEC.md demands of the new timers, in terms of the engineer's own input.
 pub spec fn is_acceptable(timers: [Timer], routes: [Route], settings: Settings) -> Bool {
   timers.size == routes.size and every at in 0..routes.size {
     settings.limits.min.tenths <= timers[at].tenths <= settings.limits.max.tenths
@@ -27,14 +27,24 @@ pub spec fn is_acceptable(timers: [Timer], routes: [Route], settings: Settings) 
   }
 }
 
+// No timer more than doubles the longest current one from its route down, unless it's the minimum.
+pub spec fn grows_gradually(timers: [Timer], routes: [Route], settings: Settings) -> Bool {
+  timers.size == routes.size and every at in 0..routes.size {
+    timers[at] == settings.limits.min
+      or any below in at..routes.size { timers[at].tenths <= 2 * routes[below].timer.tenths }
+  }
+}
+
 spec fn must_keep(route: Route, settings: Settings) -> Timer? {
   if route.delays.size + route.failures < settings.min_records { route.timer } else { none }
 }
 
 pub fn tune(routes: [Route], settings: Settings) -> Tuning {
   claim if succeeds { is_acceptable(result.timers, routes, settings) }
+  claim if succeeds { grows_gradually(result.timers, routes, settings) }
 
-  // The engineer is never turned away while there's an acceptable answer.
+  // The engineer is never turned away while there's an acceptable answer. That leaves out growth,
+  // so the bound on it never causes a refusal.
   claim if fails {
     every timers: List<Timer> { not is_acceptable(timers, routes, settings) }
   }
