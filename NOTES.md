@@ -1,17 +1,18 @@
 # Notes
 
 ## Open questions
-- **How far may a timer grow past the records?** If the fit finds that a route answers every call in the end, its timer can go to the maximum, marked `extrapolated`. For a route that answers 90% of calls, under a timer that cuts off half of those, that happens in two of five runs on 200 records. The alternative is to limit the growth in one run.
+None.
 
 ## Rules that must always hold
 1. Every timer I'm given is a whole number of tenths of a second, within my minimum and maximum.
 2. No route gets a longer timer than a route above it.
 3. A route with too few records keeps its timer, and the report tells me so.
 4. A delay such as "2.35s" is read as exactly that many milliseconds, and text that isn't a delay is rejected.
-5. No other timers that meet rules 1 to 3 set up calls faster, going by the forecasts that the report uses.
+5. No other timers that meet rules 1 to 3 and 9 set up calls faster, going by the forecasts that the report uses.
 6. I'm only refused timers when none could meet rules 1 to 3.
 7. Dropping calls never counts as setting them up quickly.
 8. A row says `poor fit` exactly when its records contradict its curve, by the measure in README.md.
+9. No timer more than doubles the longest current timer from its route down, unless my minimum forces it. This never gets me refused.
 
 ## Other rules
 - Current timers, `--min` and `--max` have to be whole tenths above zero too. Others are rejected, and not rounded.

@@ -38,6 +38,8 @@ A route is marked `poor fit` if, at some whole tenth up to its cutoff, the share
 
 An unanswered attempt costs its whole timer. A caller whom no route answers redials from the top, and the setup time includes that. The search finds the least expected setup time among all timers that follow the rules. A timer marked `extrapolated` relies on the fitted curve past the end of the records, so tune again once you have records made with it.
 
+In one run, a route's timer may be at most twice the longest current timer among that route and those below it, or `--min` if that's longer. The search chooses the fastest timers within those bounds. So a timer that's far too short takes several rounds to grow, each with fresh records.
+
 Thirty million records of 10,000 routes take about 3 seconds and 750 MB.
 
 ## What's proved, and what's tested
@@ -57,10 +59,11 @@ Proved about tuning:
 - No route gets a longer timer than a route above it.
 - A route with too few records keeps its timer.
 - Tuning is refused only if no timers could meet those three rules, and it then finds routes that are really at fault.
+- No timer is more than twice the longest current timer from its route down, unless it's the minimum. That never causes a refusal.
 - Tuning always ends. The proof doesn't say how soon.
 
 Proved about the report:
-- It's the report of the routes that were read, and its timers meet those three rules for the options that were parsed. If the run succeeds, it's all that goes to standard output, and nothing goes there unless tuning succeeded.
+- It's the report of the routes that were read, and its timers meet those three rules and the bound on growth, for the options that were parsed. If the run succeeds, it's all that goes to standard output, and nothing goes there unless tuning succeeded.
 - Each route has one row, in order, with its own name, counts, current timer and new timer.
 - A row says `kept` exactly if the route has too few records. Any other says `never answered` exactly if all its records are failures, or else `extrapolated` exactly if its timer has grown and is longer than at least 99% of its recorded delays.
 - A row that's neither `kept` nor `never answered` says `poor fit` exactly if tuning judged its fit to be poor. That judgment is only tested.

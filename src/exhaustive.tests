@@ -7,12 +7,15 @@ pub fn expect_none_better(
   answer: List<Timer>?,
   models: [Model],
   kept: [Timer?],
+  bounds: [Timer],
   limits: Limits,
   redial: F64,
 ) {
-  allowed = all_allowed(kept, limits.min.tenths, limits.max.tenths)
-  expect (answer is none) == allowed.is_empty()
+  unbounded = all_allowed(kept, limits.min.tenths, limits.max.tenths)
+  expect (answer is none) == unbounded.is_empty()
   found = answer else return
+  allowed =
+    unbounded.filter(timers => every at, timer in timers { timer.tenths <= bounds[at].tenths })
   expect allowed.has(found)
   found_setup = forecast.forecast(models, found, redial).setup
   for timers in allowed {

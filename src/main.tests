@@ -167,6 +167,7 @@ test "the printed table follows the rules, for any files and options" (
 
       after = tenths_in(cells[6]) else panic("the new timer is printed in tenths")
       expect low <= after <= above
+      expect after == low or timers[at..].any(current => after <= 2 * current)
       expect (cells.get(7) == "kept:") == (own.size < min_records)
       if own.size < min_records { expect after == before }
       above = after

@@ -7,11 +7,22 @@ import ./timer { Limits, Timer, follows_rules }
 
 const rounding_error = 1e-12
 
-pub fn best_timers(models: [Model], kept: [Timer?], limits: Limits, redial: F64) -> List<Timer> {
+// No route gets a longer timer than its item in `bounds`.
+pub fn best_timers(
+  models: [Model],
+  kept: [Timer?],
+  bounds: [Timer],
+  limits: Limits,
+  redial: F64,
+) -> List<Timer> {
   require models.size == kept.size
+  proved require leave_room(bounds, kept, limits)
   claim never panics
   claim terminates
-  claim if succeeds { follows_rules(result, kept, limits) }
+  claim if succeeds {
+    follows_rules(result, kept, limits) and are_within(result, bounds)
+  }
+
   claim if fails {
     every timers: List<Timer> { not follows_rules(timers, kept, limits) }
   }
@@ -19,8 +30,10 @@ pub fn best_timers(models: [Model], kept: [Timer?], limits: Limits, redial: F64)
   claim if fails conflict { timer.is_real(conflict, kept, limits) }
 
   // The longest timers answer the most calls, so if any timers have a finite setup time, they do.
-  longest = timer.longest_timers(kept, limits)
-  var best = cheapest_dial(models, kept, limits, redial)
+  unbounded = timer.longest_timers(kept, limits)
+  longest =
+    List.filled_by(kept.size, at => Timer { tenths: min(unbounded[at].tenths, bounds[at].tenths) })
+  var best = cheapest_dial(models, kept, bounds, limits, redial)
   if setup(models, longest, redial) < setup(models, best, redial) { best = longest }
 
   // An unanswered dial costs the pause and then a whole new setup, which depends on the timers
@@ -32,7 +45,7 @@ pub fn best_timers(models: [Model], kept: [Timer?], limits: Limits, redial: F64)
     decreases rank(best_setup)
 
     penalty = redial + best_setup
-    next = cheapest_dial(models, kept, limits, penalty)
+    next = cheapest_dial(models, kept, bounds, limits, penalty)
     next_setup = setup(models, next, redial)
     if not (next_setup < best_setup) {
       // A tie goes to the newer timers, which are also the best for routes that calls rarely reach.
@@ -42,6 +55,20 @@ pub fn best_timers(models: [Model], kept: [Timer?], limits: Limits, redial: F64)
 
     (best, best_setup) = (next, next_setup)
   }
+}
+
+// The bounds are within the limits, don't increase down the order, and rule out no kept timer that
+// the limits allow.
+spec fn leave_room(bounds: [Timer], kept: [Timer?], limits: Limits) -> Bool {
+  bounds.size == kept.size and every at, bound in bounds {
+    limits.allows(bound)
+      and (every above in 0..at { bound.tenths <= bounds[above].tenths })
+      and if kept[at] is some(timer) and limits.allows(timer) { timer.tenths <= bound.tenths }
+  }
+}
+
+spec fn are_within(timers: [Timer], bounds: [Timer]) -> Bool {
+  timers.size == bounds.size and every at, timer in timers { timer.tenths <= bounds[at].tenths }
 }
 
 // A float's place among all floats, from the lowest.
@@ -96,29 +123,39 @@ spec fn shortest_allowed(kept: [Timer?], limits: Limits, at: Int) -> Timer {
 
 // Returns the timers that minimise the mean cost of one dial, where a dial that no route answers
 // costs `penalty` seconds more.
-fn cheapest_dial(models: [Model], kept: [Timer?], limits: Limits, penalty: F64) -> List<Timer> {
+fn cheapest_dial(
+  models: [Model],
+  kept: [Timer?],
+  bounds: [Timer],
+  limits: Limits,
+  penalty: F64,
+) -> List<Timer> {
   require models.size == kept.size
-  proved require can_be_kept(kept, limits)
+  proved require can_be_kept(kept, limits) and leave_room(bounds, kept, limits)
   claim never panics
-  claim follows_rules(result, kept, limits)
+  claim follows_rules(result, kept, limits) and are_within(result, bounds)
 
   var choices = List.filled(kept.size, List<Choice>())
   var below: List<Choice> = [Choice { timer: limits.min, cost: 0.0 }]
   for at in reverse 0..kept.size {
-    invariant every done in at..kept.size { are_allowed(choices[done], kept[done], limits) }
+    invariant every done in at..kept.size {
+      are_allowed(choices[done], kept[done], Limits { ..limits, max: bounds[done] })
+    }
+
     invariant every done in at..kept.size {
       starts_with_shortest(choices[done], shortest_allowed(kept, limits, done))
     }
 
     invariant starts_with_shortest(below, shortest_allowed(kept, limits, at))
 
-    below = route_choices(models[at], kept[at], limits, penalty, below)
+    below =
+      route_choices(models[at], kept[at], Limits { ..limits, max: bounds[at] }, penalty, below)
     choices[at] = below
   }
 
   var timers = List<Timer>(), ceiling = limits.max
   for at in 0..kept.size {
-    invariant follows_rules(timers, kept[..at], limits)
+    invariant follows_rules(timers, kept[..at], limits) and are_within(timers, bounds[..at])
     invariant every above in timers { ceiling.tenths <= above.tenths }
     invariant shortest_allowed(kept, limits, at).tenths <= ceiling.tenths
 

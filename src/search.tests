@@ -21,9 +21,29 @@ fn between(low: Int, high: Int) -> Limits {
   Limits { min: Timer { tenths: low }, max: Timer { tenths: high } }
 }
 
+fn without_bounds(models: [Model], kept: [Timer?], limits: Limits, redial: F64) -> List<Timer> {
+  best_timers(models, kept, List.filled(kept.size, limits.max), limits, redial)
+}
+
 fn expect_best(models: [Model], kept: [Timer?], low: Int, high: Int, redial: F64) {
-  found = some(best_timers(models, kept, between(low, high), redial)) catch _ { none }
-  exhaustive.expect_none_better(found, models, kept, between(low, high), redial)
+  expect_best_within(
+    models,
+    kept,
+    List.filled(kept.size, Timer { tenths: high }),
+    between(low, high),
+    redial,
+  )
+}
+
+fn expect_best_within(
+  models: [Model],
+  kept: [Timer?],
+  bounds: [Timer],
+  limits: Limits,
+  redial: F64,
+) {
+  found = some(best_timers(models, kept, bounds, limits, redial)) catch _ { none }
+  exhaustive.expect_none_better(found, models, kept, bounds, limits, redial)
 }
 
 type SmallNetwork = List<SmallRoute> where 1 <= it.size <= 4
@@ -44,26 +64,26 @@ test "no allowed timers are faster, where a slow backup needs more time than the
 }
 
 test "a lone route isn't cut short, even if redialing is free" {
-  [found] = best_timers([fitted(0.9, 3.0, 0.2)], [none], between(1, 300), 0.0)
+  [found] = without_bounds([fitted(0.9, 3.0, 0.2)], [none], between(1, 300), 0.0)
     else panic("there's one route")
   expect found.tenths > 40
 }
 
 test "routes that never answer get the shortest timers" {
   dead = Model.recorded([], 40)
-  expect best_timers([dead, dead], [none, none], between(10, 300), 10.0)
+  expect without_bounds([dead, dead], [none, none], between(10, 300), 10.0)
     == [Timer { tenths: 10 }, Timer { tenths: 10 }]
 }
 
 test "a huge maximum changes nothing, and isn't searched to its end" {
   models = [fitted(each(0.9, 1.0), 2.0, each(0.3, 2.0)), fitted(1.0, 3.0, 0.4)]
-  expect best_timers(models, [none, none], between(10, Int.max_value() / 100), 10.0)
-    == best_timers(models, [none, none], between(10, 3000), 10.0)
+  expect without_bounds(models, [none, none], between(10, Int.max_value() / 100), 10.0)
+    == without_bounds(models, [none, none], between(10, 3000), 10.0)
 }
 
 test "a backup that's almost never reached isn't left at the maximum" {
   models = [fitted(1.0, 2.0, 0.1), Model.recorded([], 40)]
-  found = best_timers(models, [none, none], between(10, 300), each(0.0, 10.0))
+  found = without_bounds(models, [none, none], between(10, 300), each(0.0, 10.0))
   expect found[0].tenths < 50 and found[1].tenths == 10
 }
 
@@ -74,8 +94,8 @@ test "no allowed timers are faster, where almost no call is answered in time" {
 test "of two timers that set up calls equally fast, the shorter is chosen" {
   models = [Model.recorded([Delay { ms: 500 }, Delay { ms: 1500 }], 1)]
   expect setup(models, [Timer { tenths: each(5, 15) }], 0.25) == 2.75
-  expect best_timers(models, [none], between(1, 30), 0.25) == [Timer { tenths: 5 }]
-  expect best_timers(models, [none], between(1, 30), 0.26) == [Timer { tenths: 15 }]
+  expect without_bounds(models, [none], between(1, 30), 0.25) == [Timer { tenths: 5 }]
+  expect without_bounds(models, [none], between(1, 30), 0.26) == [Timer { tenths: 15 }]
 }
 
 test "a tie isn't left at the maximum, however long the redial" {
@@ -84,4 +104,14 @@ test "a tie isn't left at the maximum, however long the redial" {
   for ms in 50..=150 {
     expect_best([fitted(1.0, F64(ms) / 1000.0, 0.22), backup], [none, none], 1, 12, redial)
   }
+}
+
+test "the timers are the best within the bounds, and not the best ones trimmed" {
+  models = [fitted(0.9, 1.0, 0.4), fitted(0.95, 1.0, 0.4)]
+  (bounds, limits) = ([Timer { tenths: 40 }, Timer { tenths: 6 }], between(1, 40))
+  expect_best_within(models, [none, none], bounds, limits, 10.0)
+
+  // With its backup cut short, the first route is worth waiting longer for.
+  expect best_timers(models, [none, none], bounds, limits, 10.0)[0].tenths
+    > without_bounds(models, [none, none], limits, 10.0)[0].tenths
 }

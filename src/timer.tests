@@ -23,3 +23,9 @@ test "a kept timer outside the limits is a conflict" {
 test "kept timers that increase are a conflict" {
   expect longest_timers([tenths(30), none, tenths(31)], limits) fails :out_of_order(0, 2)
 }
+
+test "a route may grow to twice the longest timer from it down, within the limits" {
+  current = [Int.max_value(), 151, 150, 20, 30, 4].map(tenths => Timer { tenths })
+  wide = Limits { min: Timer { tenths: 10 }, max: Timer { tenths: 301 } }
+  expect growth_bounds(current, wide).map(bound => bound.tenths) == [301, 301, 300, 60, 60, 10]
+}

@@ -61,8 +61,10 @@ pub fn tune(routes: [Route], settings: Settings) -> Tuning {
   models = routes.map(route => model_of(route, settings))
   kept = routes.map(route => if keeps_timer(route, settings) { some(route.timer) } else { none })
   redial = settings.redial.seconds()
-  timers = search.best_timers(models, kept, settings.limits, redial)
-  before = forecast.forecast(models, routes.map(route => route.timer), redial)
+  current = routes.map(route => route.timer)
+  bounds = timer.growth_bounds(current, settings.limits)
+  timers = search.best_timers(models, kept, bounds, settings.limits, redial)
+  before = forecast.forecast(models, current, redial)
   after = forecast.forecast(models, timers, redial)
   Tuning { models, timers, before, after }
 }

@@ -112,9 +112,14 @@ test "no allowed timers are better, going by the fit of each route's own records
     }
   }
 
+  bounds = List.filled_by(routes.size, at => {
+    longest = routes[at..].map(route => route.timer.tenths).max() else panic("it has this route")
+    Timer { tenths: max(2 * longest, low) }
+  })
+
   chosen = Settings { limits, min_records, redial: Delay { ms: redial_ms } }
   outcome = some(tune(routes, chosen)) catch _ { none }
-  exhaustive.expect_none_better(outcome?.timers, models, kept, limits, redial)
+  exhaustive.expect_none_better(outcome?.timers, models, kept, bounds, limits, redial)
   if outcome is some(tuning) {
     expect tuning.models == models
     expect tuning.before == forecast.forecast(models, routes.map(route => route.timer), redial)
