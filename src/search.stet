@@ -67,7 +67,7 @@ spec fn leave_room(bounds: [Timer], kept: [Timer?], limits: Limits) -> Bool {
   }
 }
 
-spec fn are_within(timers: [Timer], bounds: [Timer]) -> Bool {
+pub fn are_within(timers: [Timer], bounds: [Timer]) -> Bool {
   timers.size == bounds.size and every at, timer in timers { timer.tenths <= bounds[at].tenths }
 }
 

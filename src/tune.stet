@@ -63,7 +63,15 @@ pub fn tune(routes: [Route], settings: Settings) -> Tuning {
   redial = settings.redial.seconds()
   current = routes.map(route => route.timer)
   bounds = timer.growth_bounds(current, settings.limits)
-  timers = search.best_timers(models, kept, bounds, settings.limits, redial)
+
+  // A bound that isn't reached still shifts the rounding that settles near ties, which can move a
+  // timer by seconds. So the bounds only come in if the best timers without them break one.
+  no_bounds = List.filled(routes.size, settings.limits.max)
+  var timers = search.best_timers(models, kept, no_bounds, settings.limits, redial)
+  if not search.are_within(timers, bounds) {
+    timers = search.best_timers(models, kept, bounds, settings.limits, redial)
+  }
+
   before = forecast.forecast(models, current, redial)
   after = forecast.forecast(models, timers, redial)
   Tuning { models, timers, before, after }

@@ -205,3 +205,13 @@ test "a fit is judged and forecast as the plain version says" (seed: Int) {
     expect (found.wait - expected.wait).abs() < 1e-9
   }
 }
+
+// With no failures, a longer timer always gains a little, until the gain is lost in rounding.
+test "bounds that aren't reached don't move a timer" {
+  route = route_with(each(100..160), each(150, 160, 170, 180))
+  routes = [Route { ..route, failures: 0 }]
+  limits = Limits { ..settings.limits, max: Timer { tenths: 100_000 } }
+  tuning = tune(routes, Settings { ..settings, limits })
+  free = search.best_timers(tuning.models, [none], [limits.max], limits, 10.0)
+  if free[0].tenths <= 2 * route.timer.tenths { expect tuning.timers == free }
+}
