@@ -41,6 +41,19 @@ pub fn best_timers(
   // which only happens at the minimum (Dinkelbach's method).
   var best_setup = setup(models, best, redial)
   if best_setup == F64.infinity() { return best }
+
+  // A poor fit may hold one wild delay. If the timers so far are very slow, their price would send
+  // the search all the way out to it, a tenth at a time. So lower prices are tried first.
+  if models.any(model => model is :poorly_fitted(_, _)) {
+    for power in 2..16 {
+      guess = 10.0.powi(power)
+      if best_setup <= guess { break }
+      next = cheapest_dial(models, kept, bounds, limits, redial + guess)
+      next_setup = setup(models, next, redial)
+      if next_setup < best_setup { (best, best_setup) = (next, next_setup) }
+    }
+  }
+
   loop {
     decreases rank(best_setup)
 

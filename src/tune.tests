@@ -215,3 +215,18 @@ test "bounds that aren't reached don't move a timer" {
   free = search.best_timers(tuning.models, [none], [limits.max], limits, 10.0)
   if free[0].tenths <= 2 * route.timer.tenths { expect tuning.timers == free }
 }
+
+test "one wild delay in a poor fit isn't searched for, under a huge maximum" {
+  delays = List.filled(30, Delay { ms: 20_000 }) + [Delay { ms: 1_700_000_000_000 }]
+  huge = Timer { tenths: 90_000_000_000 }
+  route = Route {
+    name: "a",
+    timer: each(huge, Timer { tenths: 300 }),
+    delays,
+    failures: each(0, 5),
+  }
+
+  tuning =
+    tune([route, route], Settings { ..settings, limits: Limits { ..settings.limits, max: huge } })
+  expect tuning.timers == [Timer { tenths: 200 }, Timer { tenths: 200 }]
+}
