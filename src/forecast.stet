@@ -40,6 +40,15 @@ pub fn Model.attempt(self, timer: Timer) -> Attempt {
   }
 }
 
+// Whether a curve alone forecasts the timer's last tenth.
+pub fn Model.follows_curve(self, timer: Timer) -> Bool {
+  match self {
+    :fitted(_) => true
+    :poorly_fitted(_, tally) => F64(timer.tenths - 1) / 10.0 >= tally.cutoff
+    :recorded(_, _) | :instant(_) => false
+  }
+}
+
 // These answers come in time, and every other call waits for `limit` seconds.
 fn Attempt.of(in_time: Answers, limit: F64) -> Attempt {
   Attempt { answered: in_time.share, wait: in_time.mean_wait(limit) }

@@ -203,7 +203,10 @@ fn route_choices(
     candidate = Timer { tenths }
     attempt = model.attempt(candidate)
     cost = attempt.wait + onward_cost(attempt, penalty, cheapest_within(below, candidate))
-    if choices.is_empty() or cost < least_cost {
+
+    // Counts of records can tie exactly, and rounding mustn't then favor the longer timer.
+    margin = if model.follows_curve(candidate) { 0.0 } else { attempt.wait * rounding_error }
+    if choices.is_empty() or cost < least_cost - margin {
       choices.push(Choice { timer: candidate, cost })
       least_cost = cost
     }

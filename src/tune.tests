@@ -230,3 +230,12 @@ test "one wild delay in a poor fit isn't searched for, under a huge maximum" {
     tune([route, route], Settings { ..settings, limits: Limits { ..settings.limits, max: huge } })
   expect tuning.timers == [Timer { tenths: 200 }, Timer { tenths: 200 }]
 }
+
+test "of two timers that the records make equally fast, the shorter is chosen" {
+  (quick, slow, failures) = each((33, 6, 5), (39, 13, 20))
+  delays = List.filled(quick, Delay { ms: 1000 }) + List.filled(slow, Delay { ms: 9000 })
+  tuning = tune([Route { name: "a", timer: Timer { tenths: 100 }, delays, failures }], settings)
+  longer = forecast.forecast(tuning.models, [Timer { tenths: 90 }], 10.0)
+  expect (longer.setup - tuning.after.setup).abs() < 1e-12
+  expect tuning.timers == [Timer { tenths: 10 }]
+}
