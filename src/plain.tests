@@ -13,7 +13,8 @@ pub fn is_poor_fit(route: Route) -> Bool {
   curve = curve_of(route)
   for ms in 100..=cutoff_ms(route) by 100 {
     gap = (recorded(route, ms).answered - fitted(route, curve, ms).answered).abs()
-    if gap > 0.05 and gap > 1.5 / F64(route.record_count()).sqrt() { return true }
+    sure_gap = gap - 1e-12  // A tie with a limit doesn't exceed it, however it's rounded.
+    if sure_gap > 0.05 and sure_gap > 1.5 / F64(route.record_count()).sqrt() { return true }
   }
 
   false

@@ -5,6 +5,9 @@ import ./delay { Delay }
 import ./fit { Fit }
 import ./timer { Timer }
 
+// Equal delays can give a gap of exactly the limit, and rounding mustn't put that over it.
+const rounding_error = 1e-12
+
 // The answers that come within a timer of `tenths`.
 data Step { tenths: Int, within: Answers }
 
@@ -43,7 +46,7 @@ pub fn Tally.within(self, timer: Timer) -> Answers {
 // rises, so those are a step's own and the one before it. After the last step the gap only narrows,
 // since a fit never expects more answers by the cutoff than there were.
 pub fn Tally.contradicts(self, curve: Fit) -> Bool {
-  max_gap = max(0.05, 1.5 / @records.sqrt())
+  max_gap = max(0.05, 1.5 / @records.sqrt()) + rounding_error
   @steps.any(step => {
     (step.tenths > 1 and @gap(curve, Timer { tenths: step.tenths - 1 }) > max_gap)
       or (step.tenths > 0 and @gap(curve, Timer { tenths: step.tenths }) > max_gap)
