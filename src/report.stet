@@ -117,6 +117,8 @@ fn remark(route: Route, model: Model, new_timer: Timer, settings: Settings) -> T
 }
 
 fn extrapolation(route: Route, new_timer: Timer) -> Text? {
+  claim if result is some(text) { not text.ends_with("records") }
+
   as_long = route.delays.count(delay => delay.ms / 100 >= new_timer.tenths)
   if new_timer.tenths <= route.timer.tenths or as_long > fit.max_strays(route.delays.size) {
     return none

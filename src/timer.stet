@@ -113,31 +113,38 @@ pub fn longest_timers(kept: [Timer?], limits: Limits) -> List<Timer> {
   longest
 }
 
+spec fn is_growth_bound(bound: Timer, current: [Timer], at: Size, limits: Limits) -> Bool {
+  limits.allows(bound)
+    and (every below in at..current.size {
+      min(2 * current[below].tenths, limits.max.tenths) <= bound.tenths
+    })
+    and (bound == limits.min
+      or any below in at..current.size { bound.tenths <= 2 * current[below].tenths })
+}
+
 // Gives each route the longest timer that it may have after one run: twice the longest current
 // timer from that route down, within the limits. The routes below count, since a route's timer has
 // to keep up with theirs.
 pub fn growth_bounds(current: [Timer], limits: Limits) -> List<Timer> {
   claim result.size == current.size
   claim every at, bound in result {
-    limits.allows(bound)
-      and (every above in 0..at { bound.tenths <= result[above].tenths })
-      and (every below in at..current.size {
-        min(2 * current[below].tenths, limits.max.tenths) <= bound.tenths
-      })
-      and (bound == limits.min
-        or any below in at..current.size { bound.tenths <= 2 * current[below].tenths })
+    is_growth_bound(bound, current, at, limits)
+      and every above in 0..at { bound.tenths <= result[above].tenths }
   }
 
-  var bounds = List.filled(current.size, limits.min), tenths = limits.min.tenths
+  var bounds = List.filled(current.size, limits.min), bound = limits.min
   for at, timer in reverse current {
-    doubled = if timer.tenths > limits.max.tenths / 2 {
-      limits.max.tenths
-    } else {
-      2 * timer.tenths
+    invariant is_growth_bound(bound, current, at, limits)
+    invariant every done in at..current.size {
+      is_growth_bound(bounds[done], current, done, limits)
+        and bounds[done].tenths <= bound.tenths
+        and every above in at..done { bounds[done].tenths <= bounds[above].tenths }
     }
 
-    tenths = max(tenths, doubled)
-    bounds[at] = Timer { tenths }
+    longest = limits.max.tenths
+    doubled = if timer.tenths > longest / 2 { longest } else { 2 * timer.tenths }
+    bound = Timer { tenths: max(bound.tenths, doubled) }
+    bounds[at] = bound
   }
 
   bounds
