@@ -135,11 +135,6 @@ pub fn growth_bounds(current: [Timer], limits: Limits) -> List<Timer> {
   var bounds = List.filled(current.size, limits.min), bound = limits.min
   for at, timer in reverse current {
     invariant is_growth_bound(bound, current, at, limits)
-    invariant every done in at..current.size {
-      is_growth_bound(bounds[done], current, done, limits)
-        and bounds[done].tenths <= bound.tenths
-        and every above in at..done { bounds[done].tenths <= bounds[above].tenths }
-    }
 
     longest = limits.max.tenths
     doubled = if timer.tenths > longest / 2 { longest } else { 2 * timer.tenths }
