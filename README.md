@@ -40,7 +40,7 @@ An unanswered attempt costs its whole timer. A caller whom no route answers redi
 
 In one run, a route's timer may be at most twice the longest current timer among that route and those below it, or `--min` if that's longer. The search chooses the fastest timers within those bounds. So a timer that's far too short takes several rounds to grow, each with fresh records.
 
-Thirty million records of 10,000 routes take about 3 seconds and 750 MB.
+Thirty million records of 10,000 routes take 3 to 4 seconds and 750 MB.
 
 ## What's proved, and what's tested
 Proved about delays and timers:
@@ -74,7 +74,7 @@ Only tested:
 - The fit: against known distributions and a plainly written likelihood, for convergence over sweeps of inputs, that a few answers past the timer barely move it, and that instant answers only take their own share of the calls.
 - Which routes fit poorly, and what they're forecast to do, against a plain version that tries every tenth.
 - The expected setup time, against simulated calls, and that dropping calls doesn't count as fast.
-- That no allowed timers are faster, to one part in a billion, and that no timer could be shortened without losing answers. Both are checked by trying all timers on small networks.
+- That no timers within the rules and the bound on growth are faster, by the report's forecasts, to one part in a billion, and that no timer could be shortened without losing answers. Both are checked by trying all timers on small networks.
 - Parsing the options, their defaults, opening the files, that the command refuses nothing else, the exit codes, and the messages with their line numbers and route names.
 - The table's headings and layout, its `median` and `spread`, the words after `extrapolated`, and the lines below it.
 
