@@ -13,25 +13,30 @@ None.
 7. Dropping calls never counts as setting them up quickly.
 8. A row says `poor fit` exactly when its records contradict its curve, by the measure in README.md.
 9. No timer more than doubles the longest current timer from its route down, unless my minimum forces it. This never gets me refused.
+10. A rejection never counts as an answer, never costs longer than it took, and never bends its route's curve.
+11. Each record is counted once, as its own kind, with exactly its time.
 
 ## Other rules
 - Current timers, `--min` and `--max` have to be whole tenths above zero too. Others are rejected, and not rounded.
 - A bad row stops the run with its line number. That includes a blank delay, a route listed twice, and a record for a route that isn't listed.
 - A header that names a used column twice is rejected, whatever spaces are around the names. Other columns may share a name.
-- Route names and the word `failed` are case-sensitive. Spaces around a cell are ignored.
+- Route names and the words `failed`, `rejected` and `timeout` are case-sensitive. Spaces around a cell are ignored, but exactly one goes between a word and its time.
 - A delay needs its unit, and a digit on each side of any point. Only seconds may have a point, and digits past the third have to be zeros.
-- Failures count toward the minimum of records.
+- Failures count toward the minimum of records, and so do rejections and timeouts.
+- Rejections and timeouts aren't answers or recorded delays, so they don't move the cutoff or decide `extrapolated`.
 - If kept timers are outside the limits or increase down the order, the command names the routes, prints no timers and exits with 1.
 - A call that no route answers is redialed after `--redial`, and its setup time runs until a route answers.
-- A bare `failed` is silence until its route's cutoff, so it may be a call that would have been answered later. A route that rejects calls at once is costed as if it had used its whole timer.
-- The records can't show a change of timer, so all of a route's failures have one cutoff.
-- A route that keeps its timer isn't fitted. The expected times take it to repeat its records and one more failure, so a route with no records counts as never answering.
+- A bare `failed` is silence until its route's cutoff, so it may be a call that would have been answered later.
+- A timeout at or past its route's cutoff is a bare `failed`, so it too waits only until the cutoff.
+- A route that keeps its timer isn't fitted. The expected times take it to repeat its records and one more bare failure, so a route with no records counts as never answering.
+- On a route with no curve, every timeout is a bare failure, however short it was.
 - A route with enough records and no answers gets the same timer as the route below it, or the minimum if it's last.
 - A route's cutoff is its current timer. If over 1% of its delays are longer, it's the 99th percentile of its delays. The fit takes any answer after that time as a failure too, though the `failed` column doesn't.
 - Instant answers are left out of the curve and the cutoff. Everywhere else they count as records, answers and recorded delays.
 - A route whose answers are all instant is tuned, but is forecast as a kept route is, and shows `-` for `median` and `spread`.
 - The spread is at least 0.5 divided by the square root of the number of answers in the curve, so equal delays can be fitted.
-- A poorly fitted route repeats its records with no extra failure, in both forecasts. An answer past its cutoff counts as a call that's still unanswered there.
+- A poorly fitted route repeats its records with no extra failure, in both forecasts. An answer or a rejection past its reach counts as a call that's still waiting there.
+- For the weights and the reach, an answer or a rejection waited for its recorded time, even if that's past the cutoff.
 - A row that's both extrapolated and a poor fit has the two remarks in that order, with `; ` between them.
 - Of equally good timers for a route, the shortest is chosen. They're judged by the calls that reach that route, however few those are.
 - A timer is marked `extrapolated` only if it has grown, and is longer than at least 99% of the delays recorded for its route.
