@@ -15,8 +15,9 @@ type RecordCount = Int where it >= 1, "must be at least 1"
 
 // Chooses the failover timers that minimise the expected time to set up a call.
 data Options {
-  routes: cli.File,                      // CSV with columns route and timer, in priority order
-  records: cli.FileOrDash,               // CSV with columns route and delay (2.35s, or failed)
+  routes: cli.File,  // CSV with columns route and timer, in priority order
+  // CSV with columns route and delay (2.35s, failed, rejected 0.3s or timeout 3s)
+  records: cli.FileOrDash,
   min: Timer = Timer { tenths: 10 },     // the shortest timer allowed
   max: Timer = Timer { tenths: 300 },    // the longest timer allowed
   min_records: RecordCount = 30,         // a route with fewer records keeps its timer

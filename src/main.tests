@@ -89,7 +89,7 @@ test "wrong input is named, with its line" with scenarios {
       == refusal(2, "records: the header has no \"timer\" column")
     expect run_command("routes -", input: "route,delay\nsatcom,soon\n") == refusal(
       2,
-      "standard input:2: \"soon\" isn't a delay: expected whole milliseconds, such as 2.35s, or failed",
+      "standard input:2: \"soon\" isn't a delay: expected whole milliseconds, such as 2.35s, or failed, rejected 0.3s or timeout 3s",
     )
     write_file("records", [u8(0xff)])
     expect run_command("routes records") == refusal(2, "records: the text isn't UTF-8")
@@ -113,8 +113,17 @@ type Position = Int where 0 <= it <= 3
 type Minimum = Int where 1 <= it <= 4
 type Timers = List<Tenths> where 1 <= it.size <= 4
 
-// `ms` is none for a failure.
-data Record { route: Position, ms: u16? }
+type Outcome = answered(u16) | failed | rejected(u16) | timeout(u16)
+data Record { route: Position, outcome: Outcome }
+
+fn Outcome.cell(self) -> Text {
+  match self {
+    :answered(ms) => "{ms / 1000}.{(ms % 1000).zero_pad(3)}s"
+    :failed => "failed"
+    :rejected(ms) => "rejected {ms}ms"
+    :timeout(ms) => "timeout {ms}ms"
+  }
+}
 
 fn quoted_name(at: Int) -> Text { "\"{route_names[at].replace("\"", "\"\"")}\"" }
 
@@ -141,8 +150,7 @@ test "the printed table follows the rules, for any files and options" (
   }
 
   for id, record in records {
-    cell = if record.ms is some(ms) { "{ms / 1000}.{(ms % 1000).zero_pad(3)}s" } else { "failed" }
-    records_file += "{quoted_name(record.route)},{id},{cell}\n"
+    records_file += "{quoted_name(record.route)},{id},{record.outcome.cell()}\n"
   }
 
   with_example(() => {
@@ -157,12 +165,20 @@ test "the printed table follows the rules, for any files and options" (
     expect outcome.exit_code == 0 and outcome.stderr == ""
     lines = outcome.stdout.lines()
     expect lines[1 + timers.size] == ""
+    has_rejections = records.any(record => record.outcome is :rejected(_))
+    expect lines[0].words().get(3) == if has_rejections { "rejected" } else { "median" }
+
     var above = high
     for at, before in timers {
       own = records.filter(record => record.route == at)
-      cells = lines[1 + at].words().list()
+      var cells = lines[1 + at].words().list()
+      if has_rejections {
+        expect cells.remove(3) == "{own.count(record => record.outcome is :rejected(_))}"
+      }
+
       expect cells[0] == route_names[at]
-      expect cells[1] == "{own.size}" and cells[2] == "{own.count(record => record.ms is none)}"
+      expect cells[1] == "{own.size}"
+      expect cells[2] == "{own.count(record => record.outcome is not :answered(_))}"
       expect tenths_in(cells[5]) == before
 
       after = tenths_in(cells[6]) else panic("the new timer is printed in tenths")
@@ -384,4 +400,21 @@ test "delays in whole seconds are a poor fit, and follow the curve past the cuto
 
     """
   expect_report("whole,3.0s\n", records_of("whole", delays, 80), expected)
+}
+
+test "a rejection with no time is a bad row" with scenarios {
+  with_example(() => {
+    write_file("routes", "route,timer\nnorth,6s\n")
+    rows = "north,rejected 300ms\nnorth,timeout 6s\nnorth,rejected\nnorth,2.35s\n"
+    write_file("records.csv", "route,delay\n{rows}")
+    outcome = run_command("routes records.csv")
+    expect outcome.exit_code == 2 and outcome.stdout == ""
+    expect outcome.stderr.starts_with("failover-tuner: records.csv:4: \"rejected\" isn't a delay")
+  })
+}
+
+test "the help gives each form of record" with scenarios {
+  with_example(() => {
+    expect run_command("--help").stdout.contains("(2.35s, failed, rejected 0.3s or timeout 3s)")
+  })
 }

@@ -6,14 +6,23 @@ import ./routes { Route }
 import ./timer { Conflict, Timer }
 import ./tune { Settings, Tuning }
 
-const alignments: [unicode.Align] = [:left, :right, :right, :right, :right, :right, :right]
 const poor_fit = "poor fit: tuned from its records"
 
 pub fn report(routes: [Route], tuning: Tuning, settings: Settings) -> Text {
-  claim result.starts_with(unicode.format_table(table_rows(routes, tuning, settings), alignments))
+  claim result.starts_with(
+    unicode.format_table(table_rows(routes, tuning, settings), alignments(routes))
+  )
 
-  listing = unicode.format_table(table_rows(routes, tuning, settings), alignments)
+  listing = unicode.format_table(table_rows(routes, tuning, settings), alignments(routes))
   "{listing}\n{summary(tuning)}"
+}
+
+fn has_rejections(routes: [Route]) -> Bool { routes.any(route => not route.rejections.is_empty()) }
+
+// The figures are on the right of their columns. The name and the remark are on the left.
+fn alignments(routes: [Route]) -> List<unicode.Align> {
+  figures = if has_rejections(routes) { 7 } else { 6 }
+  [unicode.Align.left] + List.filled(figures, unicode.Align.right)
 }
 
 // Whether the row gives this route's name, its counts, and its timers before and after.
@@ -75,22 +84,32 @@ fn table_rows(routes: [Route], tuning: Tuning, settings: Settings) -> List<List<
     remarks(result[1 + at], "kept") == (route.delays.size + route.failures < settings.min_records)
   }
 
-  var rows: List<List<Text>> = [
-    ["route", "records", "failed", "median", "spread", "before", "after"],
-  ]
+  with_rejected = has_rejections(routes)
+  var headings: List<Text> = ["route", "records", "failed", "median", "spread", "before", "after"]
+  if with_rejected { headings.insert(3, "rejected") }
+
+  var rows: List<List<Text>> = [headings]
   for at, route in routes {
-    rows.push(route_row(route, tuning.models[at], tuning.timers[at], settings))
+    rows.push(route_row(route, tuning.models[at], tuning.timers[at], settings, with_rejected))
   }
 
   rows
 }
 
-fn route_row(route: Route, model: Model, new_timer: Timer, settings: Settings) -> List<Text> {
+fn route_row(
+  route: Route,
+  model: Model,
+  new_timer: Timer,
+  settings: Settings,
+  with_rejected: Bool,
+) -> List<Text> {
   claim shows_route(result, route, new_timer)
   claim has_right_remark(result, route, model, new_timer, settings.min_records)
   claim remarks(result, "kept") == (route.delays.size + route.failures < settings.min_records)
 
-  counts: List<Text> = [route.name, "{route.record_count()}", "{route.failures}"]
+  var counts: List<Text> = [route.name, "{route.record_count()}", "{route.failed_count()}"]
+  if with_rejected { counts.push("{route.rejections.size}") }
+
   timers: List<Text> = ["{route.timer}", "{new_timer}"]
   var row = counts + fit_cells(model) + timers
   if remark(route, model, new_timer, settings) is some(text) { row.push(text) }

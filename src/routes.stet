@@ -3,10 +3,20 @@ import ./delay { Delay }
 import ./rows { Entry, InvalidInput, Rows, entries, has_columns, has_one_column }
 import ./timer { Timer }
 
-// `timer` is the route's current timer.
-pub data Route { name: Text, timer: Timer, delays: List<Delay> = [], failures: Size = 0 }
+// `timer` is the route's current timer. Each record is in just one of the fields after it, so
+// `failures` only counts the bare ones, which don't say how long they took.
+pub data Route {
+  name: Text,
+  timer: Timer,
+  delays: List<Delay> = [],
+  failures: Size = 0,
+  rejections: List<Delay> = [],
+  timeouts: List<Delay> = [],
+}
 
-pub fn Route.record_count(self) -> Int { @delays.size + @failures }
+pub fn Route.failed_count(self) -> Int { @failures + @rejections.size + @timeouts.size }
+
+pub fn Route.record_count(self) -> Int { @delays.size + @failed_count() }
 
 pub spec fn have_distinct_names(routes: [Route]) -> Bool {
   every at in 0..routes.size {
@@ -155,16 +165,21 @@ pub fn add_records(edit routes: List<Route>, text: Str) {
     prove routes[at].name == name
     if cell == "failed" {
       routes[at].failures += 1
+    } else if cell.bytes.strip_prefix("rejected ") is some(time) {
+      routes[at].rejections.push(delay.parse(time) else fail bad_delay(file, cell))
+    } else if cell.bytes.strip_prefix("timeout ") is some(time) {
+      routes[at].timeouts.push(delay.parse(time) else fail bad_delay(file, cell))
     } else {
-      routes[at].delays.push(
-        delay.parse(cell) else fail file.mistake(
-          "\"{cell}\" isn't a delay: expected whole milliseconds, such as 2.35s, or failed"
-        )
-      )
+      routes[at].delays.push(delay.parse(cell) else fail bad_delay(file, cell))
     }
 
     spec done += 1
   }
+}
+
+fn bad_delay(file: Rows, cell: Str) -> InvalidInput {
+  forms = "whole milliseconds, such as 2.35s, or failed, rejected 0.3s or timeout 3s"
+  file.mistake("\"{cell}\" isn't a delay: expected {forms}")
 }
 
 // Whether these are the routes that `listing` gives, in its order, with the records in `records`.

@@ -16,6 +16,24 @@ test "records go to their routes, which stay in priority order" {
   ]
 }
 
+test "rejections and timeouts are kept apart, each with exactly its time" {
+  rows = "a,rejected 0.3s\na,timeout 3s\na,failed\na, rejected 0ms \na,timeout 3.001s\na,3s\n"
+  expect read_both("route,delay\n{rows}")[1] == Route {
+    name: "a",
+    timer: Timer { tenths: 45 },
+    delays: [Delay { ms: 3000 }],
+    failures: 1,
+    rejections: [Delay { ms: 300 }, Delay { ms: 0 }],
+    timeouts: [Delay { ms: 3000 }, Delay { ms: 3001 }],
+  }
+}
+
+test "a rejection or a timeout needs its word, one space and a delay" {
+  rest = each("", " ", "3s", "  3s", "\t3s", " 3", " -3s", " 3s x", " failed", " timeout 3s")
+  cell = each("rejected{rest}", "timeout{rest}", "Rejected 3s", "TIMEOUT 3s", "failed 3s")
+  expect read_both("route,delay\na,1s\na,{cell}\n") fails InvalidInput { line: some(3), .. }
+}
+
 test "an export may have other columns, quotes, spaces, blank lines and CR LF" {
   expect read_both("\u{feff}id, delay, route\r\n\"1,2\", 2s ,\"a\"\r\n\r\n")
     == read_both("route,delay\na,2s")

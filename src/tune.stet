@@ -78,13 +78,14 @@ pub fn tune(routes: [Route], settings: Settings) -> Tuning {
 }
 
 fn model_of(route: Route, settings: Settings) -> Model {
+  failures = route.failed_count()
   if keeps_timer(route, settings) or route.delays.is_empty() {
-    :recorded(route.delays, route.failures)
+    :recorded(route.delays, failures)
   } else if route.delays.all(fit.is_instant) {
-    Model.all_instant(route.delays, route.failures)
+    Model.all_instant(route.delays, failures)
   } else {
-    curve = fit.fit(route.delays, route.failures, route.timer.seconds())
-    tally = Tally(route.delays, route.failures, fit.cutoff_of(route.delays, route.timer.seconds()))
+    curve = fit.fit(route.delays, failures, route.timer.seconds())
+    tally = Tally(route.delays, failures, fit.cutoff_of(route.delays, route.timer.seconds()))
     if tally.contradicts(curve) { :poorly_fitted(curve, tally) } else { :fitted(curve) }
   }
 }
