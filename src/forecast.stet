@@ -2,23 +2,40 @@
 import ./answers { Answers }
 import ./delay { Delay }
 import ./fit { Fit }
+import ./rejections { Rejections }
 import ./tally { Tally }
 import ./timer { Timer }
 
-// How a route treats calls. One that has no fit is taken to repeat its records.
-pub type Model =
+// How a route treats calls. It rejects some, and `basis` is how it treats the others.
+pub data Model { basis: Basis, rejections: Rejections = Rejections.among([], 1) }
+
+// A route that has no fit is taken to repeat its records. A tally is of all the route's calls,
+// including those that it rejects.
+pub type Basis =
   | fitted(Fit)
   | poorly_fitted(Fit, Tally)
   | recorded(delays: List<Delay>, failures: Size)
   | instant(Answers)  // As `recorded`, but added up just once, since every timer gets them all.
 
-pub fn Model.all_instant(delays: [Delay], failures: Size) -> Model {
-  :instant(repeated(delays, delays.size + failures))
+pub fn Model.fitted(curve: Fit) -> Model { Model { basis: :fitted(curve) } }
+
+pub fn Model.recorded(delays: [Delay], failures: Size, rejections: [Delay] = []) -> Model {
+  Model.repeating(:recorded(delays, failures), delays.size + failures, rejections)
+}
+
+pub fn Model.all_instant(delays: [Delay], failures: Size, rejections: [Delay] = []) -> Model {
+  others = delays.size + failures
+  Model.repeating(:instant(repeated(delays, others)), others, rejections)
 }
 
 // One more failure is counted, so that a few lucky records don't make a route look perfect, and a
 // route with no records isn't relied on at all.
 fn repeated(in_time: [Delay], records: Int) -> Answers { Answers.among(in_time, records + 1) }
+
+// The basis repeats `others` records, and that one more failure.
+fn Model.repeating(take basis: Basis, others: Int, rejections: [Delay]) -> Model {
+  Model { basis, rejections: Rejections.among(rejections, rejections.size + others + 1) }
+}
 
 // What happens to the calls that reach a route: the share that it answers, and the mean seconds
 // that they spend on it.
@@ -26,26 +43,52 @@ pub data Attempt { answered: F64, wait: F64 }
 
 pub fn Model.attempt(self, timer: Timer) -> Attempt {
   limit = timer.seconds()
-  match self {
-    :fitted(curve) => Attempt { answered: curve.answer_chance(limit), wait: curve.mean_wait(limit) }
+  match @basis {
+    :fitted(curve) => @by_curve(curve, limit)
     :poorly_fitted(curve, tally) => {
-      if limit <= tally.cutoff { return Attempt.of(tally.within(timer), limit) }
-      Attempt.of(tally.within(timer), tally.cutoff).extended(curve, tally.cutoff, limit)
+      within = tally.within(timer)
+      wait = within.ended.mean_wait(min(limit, tally.cutoff))
+      attempt = Attempt { answered: within.answered, wait }
+      if limit <= tally.cutoff or within.ended.share == 1.0 { return attempt }
+      attempt.plus(1.0 - within.ended.share, @after(curve, tally.cutoff, limit))
     }
     :recorded(delays, failures) => {
       in_time = delays.filter(delay => delay.seconds() <= limit)
-      Attempt.of(repeated(in_time, delays.size + failures), limit)
+      @with_rejections(Attempt.of(repeated(in_time, delays.size + failures), limit), limit)
     }
-    :instant(in_time) => Attempt.of(in_time, limit)
+    :instant(in_time) => @with_rejections(Attempt.of(in_time, limit), limit)
   }
 }
 
 // Whether a curve alone forecasts the timer's last tenth.
 pub fn Model.follows_curve(self, timer: Timer) -> Bool {
-  match self {
+  match @basis {
     :fitted(_) => true
     :poorly_fitted(_, tally) => F64(timer.tenths - 1) / 10.0 >= tally.cutoff
     :recorded(_, _) | :instant(_) => false
+  }
+}
+
+fn Model.by_curve(self, curve: Fit, limit: F64) -> Attempt {
+  others = Attempt { answered: curve.answer_chance(limit), wait: curve.mean_wait(limit) }
+  @with_rejections(others, limit)
+}
+
+// Goes from what happens to the calls that aren't rejected to what happens to all of them.
+fn Model.with_rejections(self, others: Attempt, limit: F64) -> Attempt {
+  Attempt { answered: 0.0, wait: @rejections.wait(limit) }.plus(@rejections.other_share(), others)
+}
+
+// What happens from `start` to `limit` seconds to the fitted route's calls that are still waiting
+// at `start`. Some of them are yet to be rejected.
+fn Model.after(self, curve: Fit, start: F64, limit: F64) -> Attempt {
+  // A fit leaves some calls waiting wherever its records do, so this isn't zero.
+  waiting =
+    @rejections.other_share() * (1.0 - curve.answer_chance(start)) + @rejections.share_after(start)
+  (first, whole) = (@by_curve(curve, start), @by_curve(curve, limit))
+  Attempt {
+    answered: (whole.answered - first.answered) / waiting,
+    wait: (whole.wait - first.wait) / waiting,
   }
 }
 
@@ -54,19 +97,9 @@ fn Attempt.of(in_time: Answers, limit: F64) -> Attempt {
   Attempt { answered: in_time.share, wait: in_time.mean_wait(limit) }
 }
 
-// Lengthens an attempt from `cutoff` to `limit` seconds. The calls that it left unanswered go on as
-// the curve's own do.
-fn Attempt.extended(self, curve: Fit, cutoff: F64, limit: F64) -> Attempt {
-  if @answered == 1.0 { return self }
-
-  // A fit leaves at least as many calls unanswered as its records do, so this isn't zero.
-  waiting = 1.0 - curve.answer_chance(cutoff)
-  later_chance = (curve.answer_chance(limit) - curve.answer_chance(cutoff)) / waiting
-  later_wait = (curve.mean_wait(limit) - curve.mean_wait(cutoff)) / waiting
-  Attempt {
-    answered: @answered + (1.0 - @answered) * later_chance,
-    wait: @wait + (1.0 - @answered) * later_wait,
-  }
+// Adds what happens to a share of the calls.
+fn Attempt.plus(self, share: F64, part: Attempt) -> Attempt {
+  Attempt { answered: @answered + share * part.answered, wait: @wait + share * part.wait }
 }
 
 // `setup` is the mean seconds from dialing until a route answers, and is infinite if none ever

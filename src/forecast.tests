@@ -8,8 +8,16 @@ test "a route without a fit repeats its records, and one more failure" {
 test "a route whose answers are all instant is forecast as a kept route is" {
   delays = [Delay { ms: 0 }, Delay { ms: 35 }, Delay { ms: 100 }]
   (failures, timer) = (each(0, 7), Timer { tenths: each(1, 2, 300) })
-  expect Model.all_instant(delays, failures).attempt(timer)
-    == Model.recorded(delays, failures).attempt(timer)
+  rejections = List.filled(each(0, 3), Delay { ms: 150 })
+  expect Model.all_instant(delays, failures, rejections).attempt(timer)
+    == Model.recorded(delays, failures, rejections).attempt(timer)
+}
+
+test "a rejection costs its own time or the timer, whichever is shorter" {
+  rejections = [Delay { ms: 9000 }, Delay { ms: 250 }, Delay { ms: 250 }, Delay { ms: 4000 }]
+  model = Model.recorded([Delay { ms: 1500 }], 2, rejections)
+  expect model.attempt(Timer { tenths: 40 }) == Attempt { answered: 0.125, wait: 22.0 / 8.0 }
+  expect model.attempt(Timer { tenths: 100 }) == Attempt { answered: 0.125, wait: 45.0 / 8.0 }
 }
 
 test "a call that no route answers is dialed again" {
@@ -20,7 +28,7 @@ test "a call that no route answers is dialed again" {
 }
 
 test "dropping every call isn't fast" {
-  expect forecast([:recorded([], each(0, 50))], [Timer { tenths: 1 }], 0.0)
+  expect forecast([Model.recorded([], each(0, 50))], [Timer { tenths: 1 }], 0.0)
     == Forecast { setup: F64.infinity(), unanswered: 1.0 }
 }
 

@@ -241,6 +241,11 @@ fn records_of(route: Str, delays: [Int], failures: Size) -> Text {
   delays.map(ms => "{route},{ms}ms\n").join("") + "{route},failed\n".repeat(failures)
 }
 
+// `word` is rejected or timeout.
+fn timed(route: Str, word: Str, times: [Int]) -> Text {
+  times.map(ms => "{route},{word} {ms}ms\n").join("")
+}
+
 // `routes` and `records` are the rows of the two files.
 fn expect_report(routes: Str, records: Str, expected: Str, command: Str = "routes records") {
   scenarios.run(main, autostart: false, () => {
@@ -417,4 +422,85 @@ test "the help gives each form of record" with scenarios {
   with_example(() => {
     expect run_command("--help").stdout.contains("(2.35s, failed, rejected 0.3s or timeout 3s)")
   })
+}
+
+test "a quick rejection doesn't cost a whole timer" with scenarios {
+  north = [
+    1010, 1210, 1330, 1430, 1510, 1590, 1650, 1720, 1780, 1840, 1890, 1950, 2010, 2060, 2110, 2170,
+    2220, 2280, 2330, 2390, 2440, 2500, 2560, 2620, 2680, 2750, 2810, 2880, 2960, 3030, 3120, 3200,
+    3300, 3400, 3510, 3640, 3780, 3940, 4130, 4370, 4690, 5160, 6200,
+  ]
+  south = [
+    1290, 1560, 1740, 1880, 2000, 2110, 2220, 2320, 2410, 2510, 2610, 2700, 2800, 2900, 3000, 3110,
+    3220, 3330, 3450, 3590, 3730, 3890, 4060, 4260, 4500, 4790, 5180, 5750, 6990,
+  ]
+  records = records_of("north", north, 0)
+    + timed("north", "rejected", [
+      170, 200, 220, 240, 260, 270, 290, 300, 320, 330, 350, 370, 400, 440, 520,
+    ])
+    + timed("north", "timeout", [12000, 12000])
+    + records_of("south", south, 1)
+    + timed("south", "rejected", [240, 290, 330, 360, 390, 420, 450, 490, 550, 660])
+  expected = """
+    route  records  failed  rejected  median  spread  before  after
+    north       60      17        15  2.500s    0.39   12.0s   7.4s
+    south       40      11        10  3.002s    0.39   12.0s   7.4s
+
+    Expected setup time: 4.309s before, 4.151s after
+    Dials that no route answers: 7.79% before, 8.06% after
+
+    """
+  expect_report("north,12.0s\nsouth,12.0s\n", records, expected)
+}
+
+test "a timeout at or past the cutoff is a bare failure" with scenarios {
+  north = [
+    1110, 1310, 1430, 1520, 1600, 1680, 1740, 1810, 1870, 1920, 1980, 2040, 2090, 2150, 2200, 2260,
+    2310, 2370, 2430, 2490, 2550, 2620, 2680, 2750, 2830, 2910, 2990, 3090, 3190, 3300, 3440, 3590,
+    3780,
+  ]
+  south = [
+    1060, 1190, 1270, 1340, 1390, 1440, 1480, 1520, 1560, 1600, 1630, 1670, 1710, 1740, 1780, 1820,
+    1860, 1900, 1940, 1980, 2030, 2080, 2130, 2190, 2260, 2330, 2420, 2540, 2720, 3060,
+  ]
+  records = records_of("north", north, 1)
+    + timed("north", "timeout", [4000, 4000, 4012, 9000, 3600000, 4000, 4000])
+    + records_of("south", south, 0)
+    + timed("south", "timeout", [4000, 4003, 12000])
+  expected = """
+    route  records  failed  median  spread  before  after
+    north       41       8  2.360s    0.33    4.0s   4.2s  extrapolated: longer than any recorded delay
+    south       33       3  1.801s    0.25    4.0s   3.6s
+
+    Expected setup time: 3.320s before, 3.313s after
+    Dials that no route answers: 1.77% before, 1.69% after
+
+    """
+  expect_report("north,4.0s\nsouth,4.0s\n", records, expected)
+}
+
+test "routes with no curve repeat their rejections, and fail for their timeouts" with scenarios {
+  records = timed("full", "rejected", List.filled(8, 200) + [5000, 5000])
+    + records_of("echo", [50, 50, 50], 0)
+    + timed("echo", "rejected", List.filled(4, 2500))
+    + timed("echo", "timeout", [1000, 1000, 1000])
+    + records_of("sparse", [1000, 1500, 2000, 2500], 1)
+    + timed("sparse", "rejected", [400, 3500])
+    + timed("sparse", "timeout", [500])
+  expected = """
+    route   records  failed  rejected  median  spread  before  after
+    full         10      10        10       -       -    6.0s   3.0s  never answered
+    echo         10       7         4       -       -    6.0s   3.0s
+    sparse        8       4         2       -       -    3.0s   3.0s  kept: fewer than 10 records
+
+    Expected setup time: 17.304s before, 14.406s after
+    Dials that no route answers: 40.40% before, 40.40% after
+
+    """
+  expect_report(
+    "full,6.0s\necho,6.0s\nsparse,3.0s\n",
+    records,
+    expected,
+    "routes records --min-records 10",
+  )
 }

@@ -57,8 +57,8 @@ spec fn has_right_remark(
   } else if is_past_records {
     remarks(row, "extrapolated")
       and row[7].bytes.ends_with("; poor fit: tuned from its records")
-        == (model is :poorly_fitted(_, _))
-  } else if model is :poorly_fitted(_, _) {
+        == (model.basis is :poorly_fitted(_, _))
+  } else if model.basis is :poorly_fitted(_, _) {
     row.size == 8 and row[7] == "poor fit: tuned from its records"
   } else {
     row.size == 7
@@ -117,7 +117,7 @@ fn route_row(
 }
 
 fn fit_cells(model: Model) -> List<Text> {
-  match model {
+  match model.basis {
     :fitted(curve) | :poorly_fitted(curve, _) => [seconds(curve.median()), curve.spread.to_fixed(2)]
     :recorded(_, _) | :instant(_) => ["-", "-"]
   }
@@ -131,7 +131,7 @@ fn remark(route: Route, model: Model, new_timer: Timer, settings: Settings) -> T
   if route.delays.is_empty() { return "never answered" }
 
   warning = extrapolation(route, new_timer)
-  if model is not :poorly_fitted(_, _) { return warning }
+  if model.basis is not :poorly_fitted(_, _) { return warning }
   if warning is some(text) { "{text}; {poor_fit}" } else { poor_fit }
 }
 

@@ -14,7 +14,7 @@ fn remark_for(delays: [Int], failures: Size, new_tenths: Int) -> Text? {
 
   limits = Limits { min: Timer { tenths: 1 }, max: Timer { tenths: 300 } }
   settings = Settings { limits, min_records: 2, redial: Delay { ms: 0 } }
-  remark(route, :recorded(route.delays, failures), Timer { tenths: new_tenths }, settings)
+  remark(route, Model.recorded(route.delays, failures), Timer { tenths: new_tenths }, settings)
 }
 
 const extrapolated = "extrapolated: longer than any recorded delay"
@@ -46,7 +46,10 @@ test "a route that's kept or never answered isn't called extrapolated" {
 
 test "a poor fit is remarked on, after any extrapolation" {
   route = Route { name: "a", timer: Timer { tenths: 40 }, delays: [Delay { ms: 1000 }] }
-  model = Model.poorly_fitted(fit.fit(route.delays, 0, 4.0), Tally(route.delays, 0, 4.0))
+  model = Model {
+    basis: :poorly_fitted(fit.fit(route.delays, 0, 4.0), Tally(route.delays, 0, 4.0)),
+  }
+
   limits = Limits { min: Timer { tenths: 1 }, max: Timer { tenths: 300 } }
   settings = Settings { limits, min_records: 1, redial: Delay { ms: 0 } }
   expect remark(route, model, Timer { tenths: 40 }, settings) == "poor fit: tuned from its records"

@@ -44,7 +44,7 @@ pub fn best_timers(
 
   // A poor fit may hold one wild delay. If the timers so far are very slow, their price would send
   // the search all the way out to it, a tenth at a time. So lower prices are tried first.
-  if models.any(model => model is :poorly_fitted(_, _)) {
+  if models.any(model => model.basis is :poorly_fitted(_, _)) {
     for power in 2..16 {
       guess = 10.0.powi(power)
       if best_setup <= guess { break }

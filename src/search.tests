@@ -8,13 +8,16 @@ type Digit = Int where 0 <= it <= 9
 data SmallRoute { share: Digit, median: Digit, spread: Digit, kept: Digit? }
 
 fn SmallRoute.model(self) -> Model {
-  if @share == 0 { return :recorded([], 40) }
-  if @kept is not none { return :recorded([Delay { ms: 100 * @median }], @spread) }
+  if @share == 0 { return Model.recorded([], 40) }
+  if @kept is not none {
+    return Model.recorded([Delay { ms: 100 * @median }], @spread)
+  }
+
   fitted(F64(@share + 1) / 10.0, F64(@median + 1) / 8.0, F64(@spread + 1) / 10.0)
 }
 
 fn fitted(answer_share: F64, median: F64, spread: F64) -> Model {
-  :fitted(Fit { answer_share, log_median: median.ln(), spread })
+  Model.fitted(Fit { answer_share, log_median: median.ln(), spread })
 }
 
 fn between(low: Int, high: Int) -> Limits {

@@ -2,6 +2,7 @@
 import ./delay { Delay }
 import ./fit
 import ./forecast { Forecast, Model }
+import ./rejections { Rejections }
 import ./routes { Route }
 import ./search
 import ./tally { Tally }
@@ -78,14 +79,22 @@ pub fn tune(routes: [Route], settings: Settings) -> Tuning {
 }
 
 fn model_of(route: Route, settings: Settings) -> Model {
-  failures = route.failed_count()
+  failures = route.failures + route.timeouts.size
   if keeps_timer(route, settings) or route.delays.is_empty() {
-    :recorded(route.delays, failures)
+    Model.recorded(route.delays, failures, route.rejections)
   } else if route.delays.all(fit.is_instant) {
-    Model.all_instant(route.delays, failures)
+    Model.all_instant(route.delays, failures, route.rejections)
   } else {
-    curve = fit.fit(route.delays, failures, route.timer.seconds())
-    tally = Tally(route.delays, failures, fit.cutoff_of(route.delays, route.timer.seconds()))
-    if tally.contradicts(curve) { :poorly_fitted(curve, tally) } else { :fitted(curve) }
+    fitted_model(route)
   }
+}
+
+fn fitted_model(route: Route) -> Model {
+  cutoff = fit.cutoff_of(route.delays, route.timer.seconds())
+  failures = route.failures + route.timeouts.size
+  curve = fit.fit(route.delays, failures, route.timer.seconds())
+  rejections = Rejections.among(route.rejections, route.record_count())
+  tally = Tally(route.delays, failures, cutoff, route.rejections)
+  is_poor = tally.contradicts(curve, rejections.other_share())
+  Model { basis: if is_poor { :poorly_fitted(curve, tally) } else { :fitted(curve) }, rejections }
 }

@@ -102,13 +102,15 @@ test "no allowed timers are better, going by the fit of each route's own records
     if has_enough and route.delays.any(delay => delay.ms > 100) {
       curve = fit.fit(route.delays, route.failures, F64(route.timer.tenths) / 10.0)
       tally = Tally(route.delays, route.failures, F64(plain.cutoff_ms(route)) / 1000.0)
-      models.push(
-        if plain.is_poor_fit(route) { :poorly_fitted(curve, tally) } else { :fitted(curve) }
-      )
+      is_poor = plain.is_poor_fit(route)
+      models.push(Model {
+        basis: if is_poor { :poorly_fitted(curve, tally) } else { :fitted(curve) },
+        rejections: Rejections.among([], route.record_count()),
+      })
     } else if has_enough and route.delays.size > 0 {
       models.push(Model.all_instant(route.delays, route.failures))
     } else {
-      models.push(:recorded(route.delays, route.failures))
+      models.push(Model.recorded(route.delays, route.failures))
     }
   }
 
@@ -198,7 +200,7 @@ test "a fit is judged and forecast as the plain version says" (seed: Int) {
   if route.delays.all(delay => delay.ms <= 100) { return }
 
   model = model_of(route, Settings { ..settings, min_records: 1 })
-  expect (model is :poorly_fitted(_, _)) == plain.is_poor_fit(route)
+  expect (model.basis is :poorly_fitted(_, _)) == plain.is_poor_fit(route)
   for at, expected in plain.attempts(route, 200) {
     found = model.attempt(Timer { tenths: at + 1 })
     expect (found.answered - expected.answered).abs() < 1e-9 and 0.0 <= found.answered <= 1.0
@@ -238,4 +240,22 @@ test "of two timers that the records make equally fast, the shorter is chosen" {
   longer = forecast.forecast(tuning.models, [Timer { tenths: 90 }], 10.0)
   expect (longer.setup - tuning.after.setup).abs() < 1e-12
   expect tuning.timers == [Timer { tenths: 10 }]
+}
+
+test "rejections, however many or late, only take their own share of a route's calls" (seed: Int) {
+  var rng = random.new(seed)
+  clean = route_with(2000 + rng.below(1000), 30 + rng.below(60))
+  longest = [1, 600, 60_000][rng.below(3)]
+  times = List.filled_by(1 + rng.below([5, 100, 5000][rng.below(3)]), _ => rng.below(longest))
+  mixed = Route { ..clean, rejections: times.map(ms => Delay { ms }) }
+
+  (without, model) = (model_of(clean, settings), model_of(mixed, settings))
+  expect model.basis is :fitted(_) and model.basis == without.basis
+  (others, calls) = (F64(clean.record_count()), F64(mixed.record_count()))
+  for tenths in 1..=300 {
+    (rest, found) = (without.attempt(Timer { tenths }), model.attempt(Timer { tenths }))
+    rejected_wait = F64(times.sum(ms => min(ms, 100 * tenths))) / 1000.0
+    expect (found.answered - others * rest.answered / calls).abs() < 1e-9
+    expect (found.wait - (rejected_wait + others * rest.wait) / calls).abs() < 1e-9
+  }
 }

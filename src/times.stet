@@ -1,0 +1,12 @@
+// The times of some of a route's records. Equal ones are counted together, since a large file has
+// far more records than milliseconds.
+import ./delay { Delay }
+
+pub data Time { delay: Delay, count: F64 }
+
+// Returns each different delay once, shortest first.
+pub fn counted(delays: [Delay]) -> List<Time> {
+  var sorted = copy delays
+  sorted.sort_by_int(delay => delay.ms)
+  sorted.chunks_by(delay => delay.ms).map(run => Time { delay: run[0], count: F64(run.size) })
+}
