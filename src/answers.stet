@@ -5,9 +5,9 @@ import ./delay { Delay }
 // add to its mean wait. A tally adds rejections in too, since they also end a wait.
 pub data Answers { share: F64 = 0.0, wait: F64 = 0.0 }
 
-pub fn Answers.among(delays: [Delay], calls: Int) -> Answers {
+pub fn Answers.among(delays: [Delay], calls: F64) -> Answers {
   seconds = delays.sum(delay => delay.seconds())
-  Answers { share: F64(delays.size) / F64(calls), wait: seconds / F64(calls) }
+  Answers { share: F64(delays.size) / calls, wait: seconds / calls }
 }
 
 // The route's mean wait, if its other calls wait for `others` seconds on average.

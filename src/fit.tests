@@ -18,7 +18,8 @@ fn draw(truth: Fit, calls: Size, timer: F64, seed: Int) -> (List<Delay>, Size) {
 // The likelihood as a textbook gives it, one record at a time.
 fn plain_log_likelihood(model: Fit, delays: [Delay], failures: Size, timer: F64) -> F64 {
   in_time = 0.5 * (1.0 + ((timer.ln() - model.log_median) / model.spread / 2.0.sqrt()).erf())
-  F64(failures) * (1.0 - model.answer_share * in_time).ln() + delays.sum(delay => {
+  of_failure = (1.0 - model.answer_share * in_time).ln()  // This can be minus infinity.
+  (if failures == 0 { 0.0 } else { F64(failures) * of_failure }) + delays.sum(delay => {
     z = (delay.seconds().ln() - model.log_median) / model.spread
     (model.answer_share / (delay.seconds() * model.spread)).ln() - z * z / 2.0
   })
@@ -161,4 +162,117 @@ test "instant answers don't count toward the hundred that allow a stray" {
   delays = List.filled_by(98, at => Delay { ms: 1030 + 10 * at }) + [Delay { ms: 9000 }]
   found = fit(List.filled(500, Delay { ms: 100 }) + delays, 50, 3.0)
   expect Fit { ..found, instant: Answers {} } == fit(delays, 50, 9.0)
+}
+
+// Draws the records of calls that are each given up on at a time from `give_up`, or else at the
+// timer. Returns the delays, the bare failures and the early timeouts.
+fn draw_impatient(
+  calls: Size,
+  timer_ms: Int,
+  seed: Int,
+  give_up: fn(F64) -> Int,
+) -> (List<Delay>, Size, List<Delay>) {
+  var rng = random.new(seed), delays = List<Delay>(), early = List<Delay>()
+  for _ in 0..calls {
+    seconds = (typical.log_median + typical.spread * rng.normal()).exp()
+    ms = (seconds * 1000.0).round().to_int() else panic("it's small")
+    limit = min(give_up(rng.float()), timer_ms)
+    if rng.chance(typical.answer_share) and ms <= limit {
+      delays.push(Delay { ms })
+    } else if limit < timer_ms {
+      early.push(Delay { ms: limit })
+    }
+  }
+
+  failures = calls - delays.size - early.size
+  (delays, failures, early)
+}
+
+test "it recovers a route from records that span a change of timer, or whose callers gave up" {
+  is_change = each(true, false)
+  (delays, failures, early) = draw_impatient(50_000, 9000, 3, luck => {
+    if not is_change { return (12_000.0 * luck).to_int() else panic("it's small") }
+    if luck < 0.8 { 2500 } else { 9000 }
+  })
+
+  found = fit(delays, failures, 9.0, times.counted(early))
+  expect (found.answer_share - 0.9).abs() < 0.02
+  expect (found.log_median - 1.0).abs() < 0.02 and (found.spread - 0.5).abs() < 0.01
+}
+
+test "with early timeouts, no model on a grid, or close by, is likelier than the fit" {
+  (timer_ms, range) = (each(3000, 9000), each(2.0, 2000.0, 12_000.0))
+  (delays, failures, early) = draw_impatient(80, timer_ms, each(0..4), luck => {
+    1999 + ((range * luck).to_int() else panic("it's small"))
+  })
+
+  timer = F64(timer_ms) / 1000.0
+  found = fit(delays, failures, timer, times.counted(early))
+  highest = plain_log_likelihood_with(found, delays, failures, timer, early)
+  for stride in [0.00001, 0.001, 0.2] {
+    for a in -4..=4 {
+      for b in -4..=4 {
+        for c in -4..=4 {
+          other = Fit {
+            answer_share: min(found.answer_share * (stride * F64(a)).exp(), 1.0),
+            log_median: found.log_median + stride * F64(b),
+            spread: found.spread * (stride * F64(c)).exp(),
+          }
+
+          expect plain_log_likelihood_with(other, delays, failures, timer, early) <= highest + 1e-9
+        }
+      }
+    }
+  }
+}
+
+// Each early timeout is a failure with a timer of its own.
+fn plain_log_likelihood_with(
+  model: Fit,
+  delays: [Delay],
+  failures: Size,
+  timer: F64,
+  early: [Delay],
+) -> F64 {
+  plain_log_likelihood(model, delays, failures, timer)
+    + early.sum(timeout => plain_log_likelihood(model, [], 1, timeout.seconds()))
+}
+
+test "with silences of one length, the likelihood and its derivatives are the formula's" {
+  sample = Sample { cutoff: each(0.5, 2.0, 30.0), failures: each(0.001, 0.2, 50.0) }
+  halves = List.filled(2, Silence { until: sample.cutoff, weight: sample.failures / 2.0 })
+  [x, y] = dual.Dual.variables(dual.Dual.variables([each(-0.3, 0.0, 2.0), each(0.0, 0.7)]))
+  gap = log_likelihood_with(halves, x, y) - sample.log_likelihood(x, y)
+  for part in [gap.v, gap.d[0], gap.d[1]] {
+    expect part.v.abs() + part.d[0].abs() + part.d[1].abs() < 1e-9
+  }
+}
+
+test "Newton's method converges for any early timeouts" (seed: Int) {
+  var rng = random.new(seed)
+  for _ in 0..100 {
+    cutoff = [5.0 * rng.float(), 10.0.pow(6.0 * rng.float())][rng.below(2)]
+    var timeouts = List<Silence>()
+    for _ in 0..=rng.below(5) {
+      until = [
+        8.0 * rng.float() - 4.0,
+        cutoff * (2.0 * rng.float() - 1.0),
+        cutoff - 10.0.pow(-6.0 * rng.float()),
+      ][rng.below(3)]
+      timeouts.push(Silence { until: min(until, cutoff), weight: any_weight(edit rng) })
+    }
+
+    failures = if rng.chance(0.3) { 0.0 } else { any_weight(edit rng) }
+    expect Sample { cutoff, failures, timeouts }.likeliest() is not none
+  }
+}
+
+// From one in a billion answers to a billion for each.
+fn any_weight(edit rng: random.Rng) -> F64 { 10.0.pow(18.0 * rng.float() - 9.0) }
+
+test "a timeout of no length is a record, but says nothing about the curve" {
+  delays = [Delay { ms: 50 }, Delay { ms: 1000 }, Delay { ms: 1500 }, Delay { ms: 2500 }]
+  found = fit(delays, 1, 3.0, times.counted(List.filled(3, Delay { ms: 0 })))
+  expect found.instant.share == 0.125
+  expect Fit { ..found, instant: Answers {} } == fit(delays[1..], 1, 3.0)
 }

@@ -30,7 +30,7 @@ pub fn Model.all_instant(delays: [Delay], failures: Size, rejections: [Delay] = 
 
 // One more failure is counted, so that a few lucky records don't make a route look perfect, and a
 // route with no records isn't relied on at all.
-fn repeated(in_time: [Delay], records: Int) -> Answers { Answers.among(in_time, records + 1) }
+fn repeated(in_time: [Delay], records: Int) -> Answers { Answers.among(in_time, F64(records + 1)) }
 
 // The basis repeats `others` records, and that one more failure.
 fn Model.repeating(take basis: Basis, others: Int, rejections: [Delay]) -> Model {

@@ -504,3 +504,32 @@ test "routes with no curve repeat their rejections, and fail for their timeouts"
     "routes records --min-records 10",
   )
 }
+
+test "late rejections and very early timeouts don't bend the curve" with scenarios {
+  late = [
+    40, 80, 820, 940, 1010, 1070, 1110, 1150, 1190, 1230, 1260, 1290, 1320, 1350, 1380, 1410, 1440,
+    1470, 1500, 1530, 1560, 1590, 1620, 1650, 1680, 1710, 1740, 1780, 1810, 1850, 1890, 1940, 1980,
+    2030, 2090, 2150, 2220, 2300, 2400, 2540, 2730, 3130,
+  ]
+  backup = [
+    1150, 1320, 1430, 1510, 1580, 1650, 1700, 1760, 1810, 1860, 1910, 1960, 2010, 2050, 2100, 2150,
+    2200, 2250, 2300, 2360, 2410, 2470, 2540, 2600, 2670, 2750, 2840, 2940, 3060, 3200, 3380, 3650,
+    4210,
+  ]
+  records = records_of("late", late, 0)
+    + timed("late", "rejected", [
+      3860, 4210, 4430, 4610, 4770, 4920, 5080, 5240, 5430, 5650, 5940, 6480,
+    ])
+    + timed("late", "timeout", [10000, 0, 900])
+    + records_of("backup", backup, 3)
+  expected = """
+    route   records  failed  rejected  median  spread  before  after
+    late         57      15        12  1.601s    0.29   10.0s   3.6s
+    backup       36       3         0  2.199s    0.29   10.0s   3.6s
+
+    Expected setup time: 3.409s before, 2.987s after
+    Dials that no route answers: 1.91% before, 2.92% after
+
+    """
+  expect_report("late,10.0s\nbackup,10.0s\n", records, expected)
+}

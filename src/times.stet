@@ -10,3 +10,6 @@ pub fn counted(delays: [Delay]) -> List<Time> {
   sorted.sort_by_int(delay => delay.ms)
   sorted.chunks_by(delay => delay.ms).map(run => Time { delay: run[0], count: F64(run.size) })
 }
+
+// How many records have these times.
+pub fn total(times: [Time]) -> F64 { times.sum(time => time.count) }

@@ -7,6 +7,7 @@ import ./routes { Route }
 import ./search
 import ./tally { Tally }
 import ./timer { Limits, Timer, follows_rules }
+import ./times
 
 pub data Settings { limits: Limits, min_records: Int, redial: Delay }
 
@@ -91,10 +92,11 @@ fn model_of(route: Route, settings: Settings) -> Model {
 
 fn fitted_model(route: Route) -> Model {
   cutoff = fit.cutoff_of(route.delays, route.timer.seconds())
-  failures = route.failures + route.timeouts.size
-  curve = fit.fit(route.delays, failures, route.timer.seconds())
+  early = route.timeouts.filter(timeout => timeout.seconds() < cutoff)
+  failures = route.failures + route.timeouts.size - early.size
+  curve = fit.fit(route.delays, failures, route.timer.seconds(), times.counted(early))
   rejections = Rejections.among(route.rejections, route.record_count())
-  tally = Tally(route.delays, failures, cutoff, route.rejections)
+  tally = Tally(route.delays, failures + early.size, cutoff, route.rejections)
   is_poor = tally.contradicts(curve, rejections.other_share())
   Model { basis: if is_poor { :poorly_fitted(curve, tally) } else { :fitted(curve) }, rejections }
 }
