@@ -47,10 +47,10 @@ pub fn Model.attempt(self, timer: Timer) -> Attempt {
     :fitted(curve) => @by_curve(curve, limit)
     :poorly_fitted(curve, tally) => {
       within = tally.within(timer)
-      wait = within.ended.mean_wait(min(limit, tally.cutoff))
+      wait = within.ended.mean_wait(min(limit, tally.reach))
       attempt = Attempt { answered: within.answered, wait }
-      if limit <= tally.cutoff or within.ended.share == 1.0 { return attempt }
-      attempt.plus(1.0 - within.ended.share, @after(curve, tally.cutoff, limit))
+      if limit <= tally.reach or within.ended.share == 1.0 { return attempt }
+      attempt.plus(1.0 - within.ended.share, @after(curve, tally.reach, limit))
     }
     :recorded(delays, failures) => {
       in_time = delays.filter(delay => delay.seconds() <= limit)
@@ -64,7 +64,7 @@ pub fn Model.attempt(self, timer: Timer) -> Attempt {
 pub fn Model.follows_curve(self, timer: Timer) -> Bool {
   match @basis {
     :fitted(_) => true
-    :poorly_fitted(_, tally) => F64(timer.tenths - 1) / 10.0 >= tally.cutoff
+    :poorly_fitted(_, tally) => F64(timer.tenths - 1) / 10.0 >= tally.reach
     :recorded(_, _) | :instant(_) => false
   }
 }

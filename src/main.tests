@@ -533,3 +533,87 @@ test "late rejections and very early timeouts don't bend the curve" with scenari
     """
   expect_report("late,10.0s\nbackup,10.0s\n", records, expected)
 }
+
+// The answers among 40 records of a route that fits well.
+const backup_delays: List<Int> = [
+  1150, 1300, 1380, 1450, 1500, 1550, 1590, 1630, 1670, 1710, 1740, 1780, 1810, 1850, 1880, 1910,
+  1950, 1980, 2020, 2050, 2090, 2130, 2170, 2210, 2250, 2290, 2340, 2390, 2450, 2510, 2580, 2670,
+  2770, 2900, 3080, 3470,
+]
+
+test "records from before and after a change of timer can be pooled" with scenarios {
+  north = [
+    1010, 1170, 1270, 1340, 1400, 1450, 1490, 1540, 1580, 1610, 1650, 1680, 1720, 1750, 1780, 1810,
+    1840, 1870, 1900, 1920, 1950, 1980, 2010, 2030, 2060, 2090, 2110, 2140, 2170, 2190, 2220, 2250,
+    2270, 2300, 2330, 2360, 2390, 2410, 2440, 2470, 2500, 2530, 2560, 2590, 2630, 2660, 2690, 2730,
+    2760, 2800, 2830, 2870, 2910, 2950, 2990, 1230, 1480, 1640, 1780, 1900, 2010, 2120, 2230, 2340,
+    2460, 2580, 2720, 2870, 3040, 3240, 3510, 3890, 4690,
+  ]
+  south = [
+    1350, 1580, 1720, 1830, 1920, 2010, 2080, 2150, 2220, 2280, 2340, 2400, 2460, 2510, 2570, 2630,
+    2680, 2740, 2800, 2850, 2910, 2970, 1660, 2040, 2310, 2540, 2770, 3000, 3250, 3540, 3900, 4400,
+    5420,
+  ]
+  records = records_of("north", north, 0)
+    + timed("north", "timeout", List.filled(25, 3000) + [5500, 5500])
+    + records_of("south", south, 0)
+    + timed("south", "timeout", List.filled(26, 3000) + [5500])
+    + records_of("backup", backup_delays, 4)
+  expected = """
+    route   records  failed  median  spread  before  after
+    north       100      27  2.393s    0.34    5.5s   5.0s
+    south        60      27  3.097s    0.36    5.5s   5.0s
+    backup       40       4  2.000s    0.25    5.5s   4.0s
+
+    Expected setup time: 3.119s before, 3.106s after
+    Dials that no route answers: 0.07% before, 0.12% after
+
+    """
+  expect_report("north,5.5s\nsouth,5.5s\nbackup,5.5s\n", records, expected)
+}
+
+test "a poor fit's early timeouts hand their weight to its slow cluster" with scenarios {
+  mixed = [
+    1050, 1120, 1160, 1190, 1220, 1240, 1250, 1270, 1290, 1300, 1310, 1330, 1340, 1350, 1360, 1370,
+    1380, 1390, 1400, 1410, 1420, 1440, 1450, 1460, 1470, 1470, 1480, 1490, 1510, 1520, 1530, 1540,
+    1550, 1560, 1570, 1580, 1590, 1600, 1610, 1630, 1640, 1650, 1670, 1680, 1700, 1710, 1730, 1750,
+    1770, 1790, 1820, 1850, 1890, 1940, 2000, 2140, 1110, 1200, 1260, 1300, 1330, 1360, 1390, 1420,
+    1450, 1470, 1500, 1530, 1560, 1580, 1620, 1650, 1690, 1730, 1790, 1870, 2020, 5970, 6350, 6600,
+    6810, 7000, 7200, 7430, 7710, 8210,
+  ]
+  records = records_of("mixed", mixed, 0)
+    + timed("mixed", "rejected", [180, 210, 240, 250, 270, 290, 310, 330, 350, 380, 420, 500])
+    + timed("mixed", "timeout", List.filled(28, 2500) + [12000, 12000])
+    + records_of("backup", backup_delays, 4)
+  expected = """
+    route   records  failed  rejected  median  spread  before  after
+    mixed       128      42        12  2.076s    0.55   12.0s   3.2s  poor fit: tuned from its records
+    backup       40       4         0  2.000s    0.25   12.0s   3.2s
+
+    Expected setup time: 4.024s before, 3.450s after
+    Dials that no route answers: 1.49% before, 4.99% after
+
+    """
+  expect_report("mixed,12.0s\nbackup,12.0s\n", records, expected)
+}
+
+test "past its reach, a poor fit follows its curve and its later rejections" with scenarios {
+  split = [
+    650, 680, 700, 710, 720, 730, 740, 750, 760, 760, 770, 780, 780, 790, 800, 800, 810, 820, 820,
+    830, 840, 850, 860, 870, 880, 890, 900, 920, 940, 990, 2420, 2540, 2610, 2660, 2700, 2740, 2770,
+    2800, 2830, 2860, 2890, 2910, 2940, 2960, 2990, 3010, 3040, 3060, 3090, 3120, 3150, 3180, 3210,
+    3240, 3280, 3330, 3380, 3440, 3540, 3710, 4100, 4500,
+  ]
+  records = records_of("split", split, 0)
+    + timed("split", "rejected", List.filled(6, 300) + [6000])
+    + timed("split", "timeout", List.filled(12, 4000) + [600])
+  expected = """
+    route  records  failed  rejected  median  spread  before  after
+    split       82      20         7  2.003s    0.82    8.0s  16.0s  extrapolated: longer than any recorded delay; poor fit: tuned from its records
+
+    Expected setup time: 5.745s before, 4.905s after
+    Dials that no route answers: 12.40% before, 8.96% after
+
+    """
+  expect_report("split,8.0s\n", records, expected, "routes records --redial 20s")
+}

@@ -22,3 +22,12 @@ test "the cutoff's own tenth is compared, and no later one" {
 test "a cutoff of years isn't compared a tenth at a time" {
   expect not is_contradicted(2000, 5, 30, 1e15)
 }
+
+test "the last tenth of the reach is compared, even if no answer is near it" {
+  curve = Fit { answer_share: 1.0, log_median: 1.2, spread: 0.1 }
+  delays = [Delay { ms: 200 }]
+  expect Tally(delays, 0, 9.0, [], [Time { delay: Delay { ms: 3300 }, count: 99.0 }])
+    .contradicts(curve)
+  expect not Tally(delays, 0, 9.0, [], [Time { delay: Delay { ms: 2999 }, count: 99.0 }])
+    .contradicts(curve)
+}

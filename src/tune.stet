@@ -94,9 +94,10 @@ fn fitted_model(route: Route) -> Model {
   cutoff = fit.cutoff_of(route.delays, route.timer.seconds())
   early = route.timeouts.filter(timeout => timeout.seconds() < cutoff)
   failures = route.failures + route.timeouts.size - early.size
-  curve = fit.fit(route.delays, failures, route.timer.seconds(), times.counted(early))
+  early_times = times.counted(early)
+  curve = fit.fit(route.delays, failures, route.timer.seconds(), early_times)
   rejections = Rejections.among(route.rejections, route.record_count())
-  tally = Tally(route.delays, failures + early.size, cutoff, route.rejections)
+  tally = Tally(route.delays, failures, cutoff, route.rejections, early_times)
   is_poor = tally.contradicts(curve, rejections.other_share())
   Model { basis: if is_poor { :poorly_fitted(curve, tally) } else { :fitted(curve) }, rejections }
 }

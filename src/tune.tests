@@ -197,11 +197,45 @@ test "no forecast is far from the records, for any timer that they cover" (seed:
 test "a fit is judged and forecast as the plain version says" (seed: Int) {
   var rng = random.new(seed)
   route = clustered_route(edit rng)
-  if route.delays.all(delay => delay.ms <= 100) { return }
+  expect_as_plain(route, 1)
+}
 
-  model = model_of(route, Settings { ..settings, min_records: 1 })
-  expect (model.basis is :poorly_fitted(_, _)) == plain.is_poor_fit(route)
-  for at, expected in plain.attempts(route, 200) {
+test "so is any route with rejections and timeouts" (seed: Int) {
+  var rng = random.new(seed)
+  var route = if rng.chance(0.7) { clustered_route(edit rng) } else { odd_route(edit rng) }
+  add_timed_failures(edit route, edit rng)
+  expect_as_plain(route, if rng.chance(0.9) { 1 } else { 100_000 })
+}
+
+// Adds rejections and timeouts in up to two clusters each. They may be of no length, tie with an
+// answer or with each other, differ by a few milliseconds, or be at or past the timer.
+fn add_timed_failures(edit route: Route, edit rng: random.Rng) {
+  if rng.chance(0.3) { route.failures = 0 }
+  timer_ms = 100 * route.timer.tenths
+  for cluster in 0..4 {
+    if rng.chance(0.4) { continue }
+    answer_ms = rng.choice(route.delays)?.ms else 300
+    last_ms = route.delays.map(delay => delay.ms).max() else 300
+    start = [0, answer_ms, last_ms, timer_ms - 100, timer_ms - 3, rng.below(timer_ms)][rng.below(6)]
+    (width, unit) = ([1, 6, 200, 2 * timer_ms][rng.below(4)], [1, 1, 100][rng.below(3)])
+    edit failed = if cluster < 2 { route.rejections } else { route.timeouts }
+    for _ in 0..=rng.below([3, 20, 300][rng.below(3)]) {
+      failed.push(Delay { ms: (start + rng.below(width)).round_up(unit) })
+    }
+  }
+}
+
+fn expect_as_plain(route: Route, min_records: Int) {
+  has_curve = route.record_count() >= min_records and route.delays.any(delay => delay.ms > 100)
+  model = model_of(route, Settings { ..settings, min_records })
+  expect (model.basis is :poorly_fitted(_, _)) == (has_curve and plain.is_poor_fit(route))
+  attempts = if has_curve {
+    plain.attempts(route, 200)
+  } else {
+    plain.attempts_without_curve(route, 200)
+  }
+
+  for at, expected in attempts {
     found = model.attempt(Timer { tenths: at + 1 })
     expect (found.answered - expected.answered).abs() < 1e-9 and 0.0 <= found.answered <= 1.0
     expect (found.wait - expected.wait).abs() < 1e-9

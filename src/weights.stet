@@ -1,0 +1,66 @@
+// What a fitted route's records weigh when they're compared with its curve, or repeated.
+//
+// An early timeout doesn't show how its call would have ended, so it hands its weight, in equal
+// parts, to the records that waited longer (the Kaplan-Meier estimate). That stops at the reach,
+// where too few of those are left to speak for it.
+import ./delay { Delay }
+import ./times { Time }
+
+// A timeout only hands on its weight if this many records outlasted it, by over this long.
+const min_outlasting = 3.0
+const margin_ms = 100.0
+
+// `handed_on` has the timeouts before the reach, which is in seconds. A record that outlasted n of
+// their times weighs `weights[n]`.
+pub type Weights { handed_on: List<Time>, weights: List<F64>, pub readonly reach: F64 }
+  claim @weights.size == @handed_on.size + 1
+
+// The `failures` waited until the cutoff, and `early` has the timeouts before it.
+pub fn Weights.new(
+  delays: [Delay],
+  failures: Size,
+  cutoff: F64,
+  rejections: [Delay],
+  early: [Time],
+) -> Weights {
+  usable = early.partition_point(timeout => {
+    past = (F64(timeout.delay.ms) + margin_ms) / 1000.0
+    outlasting = F64(delays.count(delay => delay.seconds() > past))
+      + F64(rejections.count(rejection => rejection.seconds() > past))
+      + early.sum(other => if other.delay.seconds() > past { other.count } else { 0.0 })
+      + if cutoff > past { F64(failures) } else { 0.0 }
+    outlasting >= min_outlasting
+  })
+
+  reach = early.get(usable)?.delay.seconds() else cutoff
+  handed_on = early[..usable]
+
+  // How many answers and rejections outlasted none of those times, one of them, and so on.
+  var ended = List.filled(usable + 1, 0.0)
+  for delay in delays { ended[outlasted(handed_on, delay)] += 1.0 }
+  for rejection in rejections { ended[outlasted(handed_on, rejection)] += 1.0 }
+
+  // The records that are still waiting have all been handed the same, so they weigh the same.
+  var waiting = F64(delays.size + failures + rejections.size) + times.total(early)
+  var weights: List<F64> = [1.0], weight = 1.0
+  for at, timeout in handed_on {
+    waiting -= ended[at] + timeout.count
+    weight *= (waiting + timeout.count) / waiting
+    weights.push(weight)
+  }
+
+  Weights { handed_on, weights, reach }
+}
+
+// The weight of an answer or a rejection that took this long.
+pub fn Weights.of(self, time: Delay) -> F64 { @weights[outlasted(@handed_on, time)] }
+
+// The weight of the calls that are still waiting at the reach, if this many records show no answer
+// or rejection by then.
+pub fn Weights.of_waiting(self, records: F64) -> F64 {
+  (records - times.total(@handed_on)) * @weights[@handed_on.size]
+}
+
+fn outlasted(timeouts: [Time], time: Delay) -> Size {
+  timeouts.partition_point(timeout => timeout.delay.ms < time.ms)
+}
