@@ -1,5 +1,6 @@
 import random
 import ./exhaustive
+import ./forecast { Attempt }
 import ./plain
 
 const settings = Settings {
@@ -93,7 +94,6 @@ test "no allowed timers are better, going by the fit of each route's own records
   limits = Limits { min: Timer { tenths: low }, max: Timer { tenths: low + rng.below(12) } }
   min_records = 1 + rng.below(3)
   redial_ms = [0, 100, 10_000, 3_600_000][rng.below(4)]
-  redial = F64(redial_ms) / 1000.0
 
   var models = List<Model>(), kept = List<Timer?>()
   for route in routes {
@@ -114,14 +114,45 @@ test "no allowed timers are better, going by the fit of each route's own records
     }
   }
 
-  bounds = List.filled_by(routes.size, at => {
-    longest = routes[at..].map(route => route.timer.tenths).max() else panic("it has this route")
-    Timer { tenths: max(2 * longest, low) }
+  expect_best(routes, models, kept, Settings {
+    limits,
+    min_records,
+    redial: Delay { ms: redial_ms },
+  })
+}
+
+test "no allowed timers are better, with rejections and timeouts too" (seed: Int) {
+  var rng = random.new(seed), routes = List<Route>()
+  for _ in 0..=rng.below(3) {
+    var route = odd_route(edit rng)
+    add_timed_failures(edit route, edit rng)
+    routes.push(route)
+  }
+
+  low = 1 + rng.below(5)
+  chosen = Settings {
+    limits: Limits { min: Timer { tenths: low }, max: Timer { tenths: low + rng.below(20) } },
+    min_records: [1, 3, 30][rng.below(3)],
+    redial: Delay { ms: [0, 100, 10_000, 3_600_000][rng.below(4)] },
+  }
+
+  kept = routes.map(route => {
+    records = route.delays.size + route.failures + route.rejections.size + route.timeouts.size
+    if records < chosen.min_records { some(route.timer) } else { none }
   })
 
-  chosen = Settings { limits, min_records, redial: Delay { ms: redial_ms } }
+  expect_best(routes, routes.map(route => model_of(route, chosen)), kept, chosen)
+}
+
+fn expect_best(routes: [Route], models: List<Model>, kept: [Timer?], chosen: Settings) {
+  bounds = List.filled_by(routes.size, at => {
+    longest = routes[at..].map(route => route.timer.tenths).max() else panic("it has this route")
+    Timer { tenths: max(2 * longest, chosen.limits.min.tenths) }
+  })
+
+  redial = F64(chosen.redial.ms) / 1000.0
   outcome = some(tune(routes, chosen)) catch _ { none }
-  exhaustive.expect_none_better(outcome?.timers, models, kept, bounds, limits, redial)
+  exhaustive.expect_none_better(outcome?.timers, models, kept, bounds, chosen.limits, redial)
   if outcome is some(tuning) {
     expect tuning.models == models
     expect tuning.before == forecast.forecast(models, routes.map(route => route.timer), redial)
@@ -292,4 +323,89 @@ test "rejections, however many or late, only take their own share of a route's c
     expect (found.answered - others * rest.answered / calls).abs() < 1e-9
     expect (found.wait - (rejected_wait + others * rest.wait) / calls).abs() < 1e-9
   }
+}
+
+// The search relies on this to stop early.
+test "a longer timer never answers fewer calls or waits less, whatever the records" (
+  delays: List<Delay>,
+  failures: u8,
+  rejections: List<Delay>,
+  timeouts: List<Delay>,
+  timer: Timer,
+) {
+  route = Route { name: "a", timer, delays, failures, rejections, timeouts }
+  model = model_of(route, Settings { ..settings, min_records: 1 })
+  var shorter = Attempt { answered: 0.0, wait: 0.0 }
+  for power in 0..=60 {
+    found = model.attempt(Timer { tenths: 1 << power })
+    expect shorter.answered - 1e-12 <= found.answered <= 1.0 + 1e-12
+
+    // The share that's still waiting is rounded, and then multiplied by the timer.
+    limit = F64(1 << power) / 10.0
+    expect shorter.wait - 1e-12 * limit <= found.wait <= limit * (1.0 + 1e-12)
+    shorter = found
+  }
+}
+
+test "however long the timer, rejected calls aren't answered and don't wait for it" {
+  (quick, slow) = (List.filled(60, Delay { ms: 1000 }), List.filled(30, Delay { ms: 7000 }))
+  route = Route {
+    name: "a",
+    timer: Timer { tenths: 90 },
+    delays: quick + slow,
+    rejections: List.filled(30, Delay { ms: 300 }),
+    timeouts: List.filled(each(0, 1, 7, 100), Delay { ms: 2000 }),
+  }
+
+  // Any timeouts came after the rejections, so they're taken for slow answers.
+  (calls, late) = (F64(route.record_count()), F64(30 + route.timeouts.size))
+  found = model_of(route, settings).attempt(Timer { tenths: each(70, 91, Int.max_value()) })
+  expect (found.answered - (1.0 - 30.0 / calls)).abs() < 1e-12
+  expect (found.wait - (30.0 * 0.3 + 60.0 * 1.0 + late * 7.0) / calls).abs() < 1e-12
+}
+
+// One attempt on a route that rejects a quarter of its calls near 0.3s, and answers most others.
+// Returns the milliseconds until it ends, if it ever does, and whether it's answered.
+fn congested_call(edit rng: random.Rng) -> (Int?, Bool) {
+  is_rejected = rng.chance(0.25)
+  median_ms = if is_rejected { 300.0 } else { 2500.0 }
+  ms = (median_ms * (0.4 * rng.normal()).exp()).to_int() else panic("it's small")
+  if is_rejected or rng.chance(0.95) { (some(ms), not is_rejected) } else { (none, false) }
+}
+
+// The mean seconds that it really takes to set up a call over such routes.
+fn true_setup(edit rng: random.Rng, timers: [Timer]) -> F64 {
+  var total_ms = 0, answers = 0, at = 0
+  while answers < 100_000 {
+    (end, is_answered) = congested_call(edit rng)
+    limit = 100 * timers[at].tenths
+    total_ms += min(end else limit, limit)
+    if is_answered and end is some(ms) and ms <= limit {
+      (answers, at) = (answers + 1, 0)
+    } else {
+      at = (at + 1) % timers.size
+      if at == 0 { total_ms += settings.redial.ms }
+    }
+  }
+
+  F64(total_ms) / 1000.0 / F64(answers)
+}
+
+test "the promised times are the true ones, for rejecting routes whose timers were changed" {
+  var rng = random.new(1), route = Route { name: "a", timer: Timer { tenths: 120 } }
+  for call in 0..60_000 {
+    limit = if call < 40_000 { 3000 } else { 12_000 }
+    match congested_call(edit rng) {
+      (some(ms), true) if ms <= limit => route.delays.push(Delay { ms })
+      (some(ms), false) if ms <= limit => route.rejections.push(Delay { ms })
+      else => route.timeouts.push(Delay { ms: limit - 2 + rng.below(5) })
+    }
+  }
+
+  tuning = tune([route, route, route], settings)
+  before = true_setup(edit rng, List.filled(3, route.timer))
+  after = true_setup(edit rng, tuning.timers)
+  expect (tuning.before.setup / before - 1.0).abs() < 0.02
+  expect (tuning.after.setup / after - 1.0).abs() < 0.02
+  expect after < before
 }
