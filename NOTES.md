@@ -1,7 +1,7 @@
 # Notes
 
 ## Open questions
-None.
+- May this tie be mended, though it changes a report for files without the new forms? If a poorly fitted route answers every call, and two timers are exactly as fast, rounding can give it a tenth past its cutoff and not the shorter one. With a timer of 20s, `--redial 1s`, 60 delays of 1s and 81 of 5.7s, it gets 20.1s, where 1.0s is as fast. It's left so, since such files have to get the report that they did.
 
 ## Rules that must always hold
 1. Every timer I'm given is a whole number of tenths of a second, within my minimum and maximum.

@@ -409,3 +409,34 @@ test "the promised times are the true ones, for rejecting routes whose timers we
   expect (tuning.after.setup / after - 1.0).abs() < 0.02
   expect after < before
 }
+
+// The first route's wait stops growing once every call is answered or rejected. The second gains
+// a little from any longer timer, until that's too little for the first to count.
+test "a poor fit whose calls all end isn't searched out to a huge timer" {
+  huge = Timer { tenths: 90_000_000_000 }
+  rejecting = Route {
+    name: "a",
+    timer: huge,
+    delays: List.filled(60, Delay { ms: 1000 }) + List.filled(30, Delay { ms: 2000 }),
+    rejections: List.filled(each(1, 10, 30, 100), Delay { ms: 300 }),
+  }
+
+  backup = Route { ..route_with(each(100..110), 300), failures: 0 }
+  limits = Limits { ..settings.limits, max: huge }
+  expect tune([rejecting, backup], Settings { ..settings, limits }).timers[0].tenths < 600
+}
+
+test "of two equally fast timers, the shorter is chosen for a route that rejects calls too" {
+  count = each(20..60)
+  route = Route {
+    name: "a",
+    timer: Timer { tenths: 200 },
+    delays: List.filled(2 * count, Delay { ms: 1100 }) + List.filled(2 * count, Delay { ms: 4900 }),
+    rejections: List.filled(count, Delay { ms: 700 }),
+  }
+
+  tuning = tune([route], Settings { ..settings, redial: Delay { ms: 500 } })
+  longer = forecast.forecast(tuning.models, [Timer { tenths: 49 }], 0.5)
+  expect (longer.setup - tuning.after.setup).abs() < 1e-12
+  expect tuning.timers == [Timer { tenths: 11 }]
+}
