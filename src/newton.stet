@@ -23,13 +23,12 @@ const min_curvature = 1e-9
 
 // Climbs from `start` to a local maximum of `f`. Returns none if it doesn't reach one.
 pub fn maximize(f: fn(Number, Number) -> Number, start: Point) -> Point? {
-  var point = start
+  var point = start, here = evaluate(f, start)
   for _ in 0..max_steps {
-    here = evaluate(f, point)
     step = newton_step(here)
     promised_gain = (here.v.d[0] * step.x + here.v.d[1] * step.y) / 2.0
     if promised_gain < negligible_gain { return point.moved(step, 1.0) }
-    point = climb(f, point, step, here.real())
+    (point, here) = climb(f, point, step, here.real())
       else return if promised_gain < max_stalled_gain { point } else { none }
   }
 
@@ -59,11 +58,18 @@ fn newton_step(here: Number) -> Point {
   }
 }
 
-// Halves the step until it leads higher than `height`. A NaN never counts as higher.
-fn climb(f: fn(Number, Number) -> Number, from: Point, step: Point, height: F64) -> Point? {
+// Halves the step until it leads higher than `height`. A NaN never counts as higher. Returns the
+// new point and the function there, which is costly to work out again.
+fn climb(
+  f: fn(Number, Number) -> Number,
+  from: Point,
+  step: Point,
+  height: F64,
+) -> (Point, Number)? {
   for halvings in 0..max_halvings {
     candidate = from.moved(step, 0.5.powi(halvings))
-    if evaluate(f, candidate).real() > height { return candidate }
+    there = evaluate(f, candidate)
+    if there.real() > height { return (candidate, there) }
   }
 
   none

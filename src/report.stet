@@ -2,7 +2,7 @@
 import unicode
 import ./fit
 import ./forecast { Model }
-import ./routes { Route }
+import ./routes { Route, has_rejections }
 import ./timer { Conflict, Timer }
 import ./tune { Settings, Tuning }
 
@@ -16,8 +16,6 @@ pub fn report(routes: [Route], tuning: Tuning, settings: Settings) -> Text {
   listing = unicode.format_table(table_rows(routes, tuning, settings), alignments(routes))
   "{listing}\n{summary(tuning)}"
 }
-
-fn has_rejections(routes: [Route]) -> Bool { routes.any(route => not route.rejections.is_empty()) }
 
 // The figures are on the right of their columns. The name and the remark are on the left.
 fn alignments(routes: [Route]) -> List<unicode.Align> {

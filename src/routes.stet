@@ -18,6 +18,10 @@ pub fn Route.failed_count(self) -> Int { @failures + @rejections.size + @timeout
 
 pub fn Route.record_count(self) -> Int { @delays.size + @failed_count() }
 
+pub fn has_rejections(routes: [Route]) -> Bool {
+  routes.any(route => not route.rejections.is_empty())
+}
+
 pub spec fn have_distinct_names(routes: [Route]) -> Bool {
   every at in 0..routes.size {
     every above in 0..at { routes[above].name != routes[at].name }

@@ -3,7 +3,7 @@ import ./delay { Delay }
 import ./fit
 import ./forecast { Forecast, Model }
 import ./rejections { Rejections }
-import ./routes { Route }
+import ./routes { Route, has_rejections }
 import ./search
 import ./tally { Tally }
 import ./timer { Limits, Timer, follows_rules }
@@ -68,8 +68,12 @@ pub fn tune(routes: [Route], settings: Settings) -> Tuning {
 
   // A bound that isn't reached still shifts the rounding that settles near ties, which can move a
   // timer by seconds. So the bounds only come in if the best timers without them break one.
+  //
+  // That first try is too slow with rejections. Calls then go on to the next route without waiting
+  // for the timer, so little stops a search from running far toward a huge maximum.
   no_bounds = List.filled(routes.size, settings.limits.max)
-  var timers = search.best_timers(models, kept, no_bounds, settings.limits, redial)
+  first_bounds = if has_rejections(routes) { bounds } else { no_bounds }
+  var timers = search.best_timers(models, kept, first_bounds, settings.limits, redial)
   if not search.are_within(timers, bounds) {
     timers = search.best_timers(models, kept, bounds, settings.limits, redial)
   }

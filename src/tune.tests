@@ -440,3 +440,15 @@ test "of two equally fast timers, the shorter is chosen for a route that rejects
   expect (longer.setup - tuning.after.setup).abs() < 1e-12
   expect tuning.timers == [Timer { tenths: 11 }]
 }
+
+test "with rejections, a maximum past the bound on growth isn't searched" {
+  route = Route {
+    name: "a",
+    timer: Timer { tenths: 60 },
+    delays: [Delay { ms: 100_000_000 }],
+    rejections: List.filled(99, Delay { ms: 300 }),
+  }
+
+  limits = Limits { ..settings.limits, max: Timer { tenths: 90_000_000_000 } }
+  expect tune([route], Settings { ..settings, limits }) == tune([route], settings)
+}
