@@ -18,6 +18,9 @@ import ./times { Time }
 // the mean and the deviation of the delay's logarithm, in seconds.
 pub data Fit { answer_share: F64, log_median: F64, spread: F64, instant: Answers = Answers {} }
 
+// A route's bare failures, and the timeouts that count as such. Each of those is a Size.
+pub type FailureCount = Int where 0 <= it <= 1 << 57
+
 // No timer is shorter than this, so an instant answer is always in time.
 pub fn is_instant(delay: Delay) -> Bool { delay.ms <= 100 }
 
@@ -26,7 +29,7 @@ pub fn is_instant(delay: Delay) -> Bool { delay.ms <= 100 }
 const min_squared_deviations = 0.25
 
 // `early` has the timeouts before the cutoff. Any others are among the `failures`.
-pub fn fit(delays: [Delay], failures: Size, timer: F64, early: [Time] = []) -> Fit {
+pub fn fit(delays: [Delay], failures: FailureCount, timer: F64, early: [Time] = []) -> Fit {
   require not delays.all(is_instant)
 
   // An answer past the cutoff counts as the failure that it would have been for other calls.

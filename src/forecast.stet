@@ -1,7 +1,7 @@
 // Predicts how long calls take to set up with a given set of timers.
 import ./answers { Answers }
 import ./delay { Delay }
-import ./fit { Fit }
+import ./fit { FailureCount, Fit }
 import ./rejections { Rejections }
 import ./tally { Tally }
 import ./timer { Timer }
@@ -14,16 +14,20 @@ pub data Model { basis: Basis, rejections: Rejections = Rejections.among([], 1) 
 pub type Basis =
   | fitted(Fit)
   | poorly_fitted(Fit, Tally)
-  | recorded(delays: List<Delay>, failures: Size)
+  | recorded(delays: List<Delay>, failures: FailureCount)
   | instant(Answers)  // As `recorded`, but added up just once, since every timer gets them all.
 
 pub fn Model.fitted(curve: Fit) -> Model { Model { basis: :fitted(curve) } }
 
-pub fn Model.recorded(delays: [Delay], failures: Size, rejections: [Delay] = []) -> Model {
+pub fn Model.recorded(delays: [Delay], failures: FailureCount, rejections: [Delay] = []) -> Model {
   Model.repeating(:recorded(delays, failures), delays.size + failures, rejections)
 }
 
-pub fn Model.all_instant(delays: [Delay], failures: Size, rejections: [Delay] = []) -> Model {
+pub fn Model.all_instant(
+  delays: [Delay],
+  failures: FailureCount,
+  rejections: [Delay] = [],
+) -> Model {
   others = delays.size + failures
   Model.repeating(:instant(repeated(delays, others)), others, rejections)
 }
@@ -35,6 +39,13 @@ fn repeated(in_time: [Delay], records: Int) -> Answers { Answers.among(in_time, 
 // The basis repeats `others` records, and that one more failure.
 fn Model.repeating(take basis: Basis, others: Int, rejections: [Delay]) -> Model {
   Model { basis, rejections: Rejections.among(rejections, rejections.size + others + 1) }
+}
+
+pub fn Model.curve(self) -> Fit? {
+  match @basis {
+    :fitted(curve) | :poorly_fitted(curve, _) => curve
+    :recorded(_, _) | :instant(_) => none
+  }
 }
 
 // What happens to the calls that reach a route: the share that it answers, and the mean seconds

@@ -2,7 +2,7 @@
 import unicode
 import ./fit
 import ./forecast { Model }
-import ./routes { Route, has_rejections }
+import ./routes { Route, all_records, failed_records, has_rejections }
 import ./timer { Conflict, Timer }
 import ./tune { Settings, Tuning }
 
@@ -23,53 +23,63 @@ fn alignments(routes: [Route]) -> List<unicode.Align> {
   [unicode.Align.left] + List.filled(figures, unicode.Align.right)
 }
 
-// Whether the row gives this route's name, its counts, and its timers before and after.
-spec fn shows_route(row: [Text], route: Route, new_timer: Timer) -> Bool {
-  7 <= row.size <= 8
-    and row[0] == route.name
-    and row[1] == signed_decimal(route.delays.size + route.failures)
-    and row[2] == signed_decimal(route.failures)
-    and timer.shows(row[5], route.timer)
-    and timer.shows(row[6], new_timer)
+// The table's columns before the remark. There's one for rejections if any route has some.
+spec fn width_for(routes: [Route]) -> Size {
+  if any route in routes { route.rejections.size > 0 } { 8 } else { 7 }
 }
 
-spec fn remarks(row: [Text], word: [u8]) -> Bool {
-  row.size == 8 and row[7].bytes.starts_with(word)
+// Whether the row gives this route's name, its counts, and its timers before and after.
+spec fn shows_route(row: [Text], width: Size, route: Route, new_timer: Timer) -> Bool {
+  7 <= width <= row.size <= width + 1
+    and row[0] == route.name
+    and row[1] == signed_decimal(all_records(route))
+    and row[2] == signed_decimal(failed_records(route))
+    and (width == 7 or row[3] == signed_decimal(route.rejections.size))
+    and timer.shows(row[width - 2], route.timer)
+    and timer.shows(row[width - 1], new_timer)
+}
+
+spec fn remarks(row: [Text], width: Size, word: [u8]) -> Bool {
+  row.size == width + 1 and row[width].bytes.starts_with(word)
 }
 
 // Whether the row has the remark that the route's records call for, and no other.
 spec fn has_right_remark(
   row: [Text],
+  width: Size,
   route: Route,
   model: Model,
   new_timer: Timer,
   min_records: Int,
 ) -> Bool {
-  has_too_few = route.delays.size + route.failures < min_records
+  has_too_few = all_records(route) < min_records
   is_past_records = new_timer.tenths > route.timer.tenths
     and 100 * route.delays.count(delay => delay.ms >= 100 * new_timer.tenths) <= route.delays.size
   if has_too_few {
-    remarks(row, "kept: fewer than " + decimal_with_commas(min_records) + " record")
+    remarks(row, width, "kept: fewer than " + decimal_with_commas(min_records) + " record")
   } else if route.delays.size == 0 {
-    remarks(row, "never answered")
+    remarks(row, width, "never answered")
   } else if is_past_records {
-    remarks(row, "extrapolated")
-      and row[7].bytes.ends_with("; poor fit: tuned from its records")
+    remarks(row, width, "extrapolated")
+      and row[width].bytes.ends_with("; poor fit: tuned from its records")
         == (model.basis is :poorly_fitted(_, _))
   } else if model.basis is :poorly_fitted(_, _) {
-    row.size == 8 and row[7] == "poor fit: tuned from its records"
+    row.size == width + 1 and row[width] == "poor fit: tuned from its records"
   } else {
-    row.size == 7
+    row.size == width
   }
 }
 
 // Returns the headings, and then a row for each route.
 fn table_rows(routes: [Route], tuning: Tuning, settings: Settings) -> List<List<Text>> {
+  spec width = width_for(routes)
   claim result.size == 1 + routes.size
+  claim result[0].size == width and (result[0][3] == "rejected") == (width == 8)
   claim every at, route in routes {
-    shows_route(result[1 + at], route, tuning.timers[at])
+    shows_route(result[1 + at], width, route, tuning.timers[at])
       and has_right_remark(
         result[1 + at],
+        width,
         route,
         tuning.models[at],
         tuning.timers[at],
@@ -79,7 +89,7 @@ fn table_rows(routes: [Route], tuning: Tuning, settings: Settings) -> List<List<
 
   // A route is called kept exactly if it has too few records.
   claim every at, route in routes {
-    remarks(result[1 + at], "kept") == (route.delays.size + route.failures < settings.min_records)
+    remarks(result[1 + at], width, "kept") == (all_records(route) < settings.min_records)
   }
 
   with_rejected = has_rejections(routes)
@@ -101,9 +111,10 @@ fn route_row(
   settings: Settings,
   with_rejected: Bool,
 ) -> List<Text> {
-  claim shows_route(result, route, new_timer)
-  claim has_right_remark(result, route, model, new_timer, settings.min_records)
-  claim remarks(result, "kept") == (route.delays.size + route.failures < settings.min_records)
+  spec width = if with_rejected { 8 } else { 7 }
+  claim shows_route(result, width, route, new_timer)
+  claim has_right_remark(result, width, route, model, new_timer, settings.min_records)
+  claim remarks(result, width, "kept") == (all_records(route) < settings.min_records)
 
   var counts: List<Text> = [route.name, "{route.record_count()}", "{route.failed_count()}"]
   if with_rejected { counts.push("{route.rejections.size}") }
@@ -115,10 +126,8 @@ fn route_row(
 }
 
 fn fit_cells(model: Model) -> List<Text> {
-  match model.basis {
-    :fitted(curve) | :poorly_fitted(curve, _) => [seconds(curve.median()), curve.spread.to_fixed(2)]
-    :recorded(_, _) | :instant(_) => ["-", "-"]
-  }
+  curve = model.curve() else return ["-", "-"]
+  [seconds(curve.median()), curve.spread.to_fixed(2)]
 }
 
 fn remark(route: Route, model: Model, new_timer: Timer, settings: Settings) -> Text? {

@@ -18,6 +18,13 @@ pub fn Route.failed_count(self) -> Int { @failures + @rejections.size + @timeout
 
 pub fn Route.record_count(self) -> Int { @delays.size + @failed_count() }
 
+// These two are for claims, so that they don't rely on the code's own counts.
+pub spec fn failed_records(route: Route) -> Int {
+  route.failures + route.rejections.size + route.timeouts.size
+}
+
+pub spec fn all_records(route: Route) -> Int { route.delays.size + failed_records(route) }
+
 pub fn has_rejections(routes: [Route]) -> Bool {
   routes.any(route => not route.rejections.is_empty())
 }
@@ -48,9 +55,8 @@ pub spec fn is_routes_file(text: [u8]) -> Bool {
 pub fn read_routes(text: Str) -> List<Route> {
   spec listed = entries(text, "timer")
   claim if succeeds {
-    result.size == listed.size and every at, route in result {
-      is_listed_as(route, listed[at]) and route.delays.size == 0 and route.failures == 0
-    }
+    result.size == listed.size
+      and every at, route in result { is_listed_as(route, listed[at]) and all_records(route) == 0 }
   }
 
   claim if succeeds { have_distinct_names(result) }
@@ -65,7 +71,7 @@ pub fn read_routes(text: Str) -> List<Route> {
   while file.next() {
     invariant routes.size <= listed.size and file.remaining() == listed[routes.size..]
     invariant every at, route in routes {
-      is_listed_as(route, listed[at]) and route.delays.size == 0 and route.failures == 0
+      is_listed_as(route, listed[at]) and all_records(route) == 0
     }
 
     invariant every route in routes { names.has(route.name) }
@@ -93,26 +99,50 @@ pub fn read_routes(text: Str) -> List<Route> {
   routes
 }
 
-// Whether the route's failures and delays are those of the records that name it, each once.
-pub spec fn holds_its_records(route: Route, records: [Entry]) -> Bool {
-  answers = records.filter(record => record.route == route.name and record.cell != "failed")
-  route.failures == records.count(record => record.route == route.name and record.cell == "failed")
-    and route.delays.size == answers.size
-    and every at, answer in answers { delay.spells(answer.cell, route.delays[at].ms) }
+spec fn is_answer(cell: [u8]) -> Bool {
+  cell != "failed" and not cell.starts_with("rejected ") and not cell.starts_with("timeout ")
 }
 
-// Whether each row of the file names one of the routes, and has a delay or a failure.
+// Whether `times` are those of the records, in order, which each give one after `word`.
+spec fn are_times_of(times: [Delay], records: [Entry], word: [u8]) -> Bool {
+  times.size == records.size
+    and every at, record in records { gives_time(record.cell, word, times[at].ms) }
+}
+
+spec fn gives_time(cell: [u8], word: [u8], ms: Int) -> Bool {
+  cell.starts_with(word) and delay.spells(cell[word.size..], ms)
+}
+
+// Whether the route holds the records that name it, each once, as its own kind and with its time.
+pub spec fn holds_its_records(route: Route, records: [Entry]) -> Bool {
+  answers = records.filter(record => record.route == route.name and is_answer(record.cell))
+  rejections =
+    records.filter(record => record.route == route.name and record.cell.starts_with("rejected "))
+  timeouts =
+    records.filter(record => record.route == route.name and record.cell.starts_with("timeout "))
+  route.failures == records.count(record => record.route == route.name and record.cell == "failed")
+    and route.delays.size == answers.size
+    and (every at, answer in answers { delay.spells(answer.cell, route.delays[at].ms) })
+    and are_times_of(route.rejections, rejections, "rejected ")
+    and are_times_of(route.timeouts, timeouts, "timeout ")
+}
+
+// Whether each row of the file names one of the routes, and has one of the four forms.
 pub spec fn is_records_file(text: [u8], routes: [Route]) -> Bool {
   has_columns(text, "delay") and every record in entries(text, "delay") {
     record.route.size > 0
       and (any route in routes { route.name == record.route })
-      and (record.cell == "failed" or any length: Delay { delay.spells(record.cell, length.ms) })
+      and (record.cell == "failed" or any length: Delay {
+        delay.spells(record.cell, length.ms)
+          or gives_time(record.cell, "rejected ", length.ms)
+          or gives_time(record.cell, "timeout ", length.ms)
+      })
   }
 }
 
 pub fn add_records(edit routes: List<Route>, text: Str) {
   proved require have_distinct_names(routes)
-  proved require every route in routes { route.delays.size == 0 and route.failures == 0 }
+  proved require every route in routes { all_records(route) == 0 }
   spec records = entries(text, "delay")
   claim routes.size == old routes.size and every at, route in routes {
     route.name == (old routes)[at].name and route.timer == (old routes)[at].timer

@@ -2,7 +2,7 @@
 // timer doesn't mean going through them all again.
 import ./answers { Answers }
 import ./delay { Delay }
-import ./fit { Fit }
+import ./fit { FailureCount, Fit }
 import ./timer { Timer }
 import ./times { Time }
 import ./weights { Weights }
@@ -32,7 +32,7 @@ fn Sums.add(edit self, other: Sums) {
 // `early` has the timeouts before the cutoff. Any others are among the `failures`.
 pub fn Tally.new(
   delays: [Delay],
-  failures: Size,
+  failures: FailureCount,
   cutoff: F64,
   rejections: [Delay] = [],
   early: [Time] = [],

@@ -3,7 +3,7 @@ import ./delay { Delay }
 import ./fit
 import ./forecast { Forecast, Model }
 import ./rejections { Rejections }
-import ./routes { Route, has_rejections }
+import ./routes { Route, all_records, has_rejections }
 import ./search
 import ./tally { Tally }
 import ./timer { Limits, Timer, follows_rules }
@@ -23,9 +23,7 @@ pub spec fn is_acceptable(timers: [Timer], routes: [Route], settings: Settings) 
   timers.size == routes.size and every at in 0..routes.size {
     settings.limits.min.tenths <= timers[at].tenths <= settings.limits.max.tenths
       and (every above in 0..at { timers[at].tenths <= timers[above].tenths })
-      and if routes[at].delays.size + routes[at].failures < settings.min_records {
-        timers[at] == routes[at].timer
-      }
+      and if all_records(routes[at]) < settings.min_records { timers[at] == routes[at].timer }
   }
 }
 
@@ -38,12 +36,15 @@ pub spec fn grows_gradually(timers: [Timer], routes: [Route], settings: Settings
 }
 
 spec fn must_keep(route: Route, settings: Settings) -> Timer? {
-  if route.delays.size + route.failures < settings.min_records { route.timer } else { none }
+  if all_records(route) < settings.min_records { route.timer } else { none }
 }
 
 pub fn tune(routes: [Route], settings: Settings) -> Tuning {
   claim if succeeds { is_acceptable(result.timers, routes, settings) }
   claim if succeeds { grows_gradually(result.timers, routes, settings) }
+  claim if succeeds {
+    identical(result.models, routes.map(route => model_of(route, settings)))
+  }
 
   // The engineer is never turned away while there's an acceptable answer. That leaves out growth,
   // so the bound on it never causes a refusal.
@@ -81,6 +82,18 @@ pub fn tune(routes: [Route], settings: Settings) -> Tuning {
   before = forecast.forecast(models, current, redial)
   after = forecast.forecast(models, timers, redial)
   Tuning { models, timers, before, after }
+}
+
+// Whatever rejections a route has, it gets the same curve. They can only decide whether it has
+// enough records to get one.
+pub proof fn rejections_leave_the_curve(route: Route, rejections: List<Delay>, settings: Settings) {
+  spec other = Route { ..route, rejections }
+  claim if model_of(route, settings) returns first {
+    if model_of(other, settings) returns second {
+      keeps_timer(route, settings) != keeps_timer(other, settings)
+        or identical(first.curve(), second.curve())
+    }
+  }
 }
 
 fn model_of(route: Route, settings: Settings) -> Model {

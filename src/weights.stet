@@ -4,6 +4,7 @@
 // parts, to the records that waited longer (the Kaplan-Meier estimate). That stops at the reach,
 // where too few of those are left to speak for it.
 import ./delay { Delay }
+import ./fit { FailureCount }
 import ./times { Time }
 
 // A timeout only hands on its weight if this many records outlasted it, by over this long.
@@ -18,7 +19,7 @@ pub type Weights { handed_on: List<Time>, weights: List<F64>, pub readonly reach
 // The `failures` waited until the cutoff, and `early` has the timeouts before it.
 pub fn Weights.new(
   delays: [Delay],
-  failures: Size,
+  failures: FailureCount,
   cutoff: F64,
   rejections: [Delay],
   early: [Time],
