@@ -6,20 +6,32 @@ Fits each route's post-dial delays from call records, and chooses the failover t
 `stet build` writes the program to tmp/main.
 
     $ tmp/main examples/routes.csv examples/records.csv
-    route     records  failed  median  spread  before  after
-    northtel      120      16  2.138s    0.34   12.0s   4.4s
-    bluewave       60      15  2.704s    0.34   12.0s   4.4s
-    citylink       40       9  3.249s    0.24    4.0s   4.4s  extrapolated: longer than any recorded delay
-    satcom          6       1       -       -    4.0s   4.0s  kept: fewer than 30 records
+    route     records  failed  rejected  median  spread  before  after
+    northtel      120      16         8  2.151s    0.34   12.0s   4.9s
+    bluewave       60      15         3  2.743s    0.34   12.0s   4.9s
+    citylink       40       9         0  3.249s    0.24    4.0s   4.9s  extrapolated: longer than any recorded delay
+    satcom          6       1         0       -       -    4.0s   4.0s  kept: fewer than 30 records
 
-    Expected setup time: 4.414s before, 3.213s after
-    Dials that no route answers: 0.21% before, 0.18% after
+    Expected setup time: 3.299s before, 2.800s after
+    Dials that no route answers: 0.17% before, 0.07% after
 
 Both files are CSV in UTF-8 with a header, and other columns are ignored.
 - The routes have the columns `route` and `timer`: each route's current timer, in priority order.
-- The records have the columns `route` and `delay`, with a row for each attempt. The delay is written as `2.35s` or `2350ms`, or is `failed`. Give `-` to read them from standard input.
+- The records have the columns `route` and `delay`, with a row for each attempt. Give `-` to read them from standard input.
 
-A route's records should all have been made with one timer. They can't show a change of timer, so all its failures count as silence for the same time, its *cutoff*, and records that span a change can give a poor timer with no remark.
+| `delay` | Meaning |
+|-|-|
+| `2.35s` or `2350ms` | An answer after that time. |
+| `rejected 0.3s` | A refusal after that time, such as congestion, and the call went on to the next route. |
+| `timeout 3s` | Silence until that time, when the switch or the caller gave up. |
+| `failed` | A bare failure, which is taken as silence until the route's *cutoff*, normally its current timer. |
+
+The report's `failed` column counts the last three. If any record is a rejection, the column `rejected` counts those again by themselves.
+
+- Only a route's bare failures need to have been made with one timer. They can't show a change of timer, so bare failures that span one can give a poor timer with no remark. With `timeout`, you can pool records from before and after a change.
+- Record a refusal that ends the call, such as busy, as an answer.
+- Rejections that come too late for a short timer are recorded as timeouts, so they're undercounted.
+- A few records made with a long timer, among many made with a short one, can cause `poor fit`.
 
 | Option | Default | Meaning |
 |-|-|-|
@@ -34,13 +46,17 @@ Each route is taken to answer some share of its calls after a lognormal delay, i
 
 An answer within 0.1s, such as a false ringback, is *instant*. The curve is fitted without those records, so `median` and `spread` describe the other answers. The route is taken to answer that share of its calls at their recorded delays, and the curve gives the rest.
 
-A route is marked `poor fit` if, at some whole tenth up to its cutoff, the share of its records answered by then differs from the fitted chance by more than 0.05, and by more than 1.5 divided by the square root of its number of records. It's then taken to repeat its records up to its cutoff, and only the calls still unanswered there follow the curve. Two clusters of delays can cause this remark. So can delays that were rounded to whole seconds, which then give a rougher timer.
+The curve is fitted without the rejections too. The route is taken to reject that share of its calls, and each costs its recorded time or the timer, whichever is shorter. A timeout at or past the cutoff is a bare failure. An *early* one, before the cutoff, says only that no answer had come by then, so the fit allows that it might have come at any later time, or never.
 
-An unanswered attempt costs its whole timer. A caller whom no route answers redials from the top, and the setup time includes that. The search finds the least expected setup time among all timers that follow the rules. A timer marked `extrapolated` relies on the fitted curve past the end of the records, so tune again once you have records made with it.
+A route is marked `poor fit` if, at some whole tenth up to its *reach*, the weighted share of its records answered by then differs from the fitted chance by more than 0.05, and by more than 1.5 divided by the square root of its number of records. It's then taken to repeat its weighted records up to its reach. Calls that are neither answered nor rejected by then go on as the fitted route's do, including its later rejections. Two clusters of delays can cause this remark. So can delays that were rounded to whole seconds, which then give a rougher timer.
+
+The reach is the shortest early timeout that fewer than three records outlasted by over 0.1s, or the cutoff if there's none. Each record's weight starts at 1. From the shortest up, each early timeout before the reach hands its whole weight, in equal parts, to the records that waited longer.
+
+An attempt that's neither answered nor rejected costs its whole timer. A caller whom no route answers redials from the top, and the setup time includes that. The search finds the least expected setup time among all timers that follow the rules. A timer marked `extrapolated` relies on the fitted curve past the end of the records, so tune again once you have records made with it.
 
 In one run, a route's timer may be at most twice the longest current timer among that route and those below it, or `--min` if that's longer. The search chooses the fastest timers within those bounds. So a timer that's far too short takes several rounds to grow, each with fresh records.
 
-Thirty million records of 10,000 routes take 3 to 4 seconds and 750 MB.
+Thirty million records of 10,000 routes take 3 to 4 seconds and 750 MB. With rejections and timeouts they take about twice as long and 850 MB, or three times if callers give up at all sorts of times.
 
 ## What's proved, and what's tested
 Proved about delays and timers:
@@ -50,7 +66,7 @@ Proved about delays and timers:
 
 Proved about the files, from their text on:
 - The routes are those of the routes file, in its order, each with its own timer.
-- Each record is counted once, for the route that it names, as a failure or as exactly its delay. None is dropped.
+- Each record is counted once, for the route that it names, as its own kind and with exactly its time. So a rejection is never read as an answer. None is dropped.
 - Valid CSV is accepted, if it has each of the two columns once and every row is valid. The routes file also needs at least one route, and none twice.
 - A file that lacks one of its two columns, or has one twice, is rejected.
 
@@ -60,22 +76,24 @@ Proved about tuning:
 - A route with too few records keeps its timer.
 - Tuning is refused only if no timers could meet those three rules, and it then finds routes that are really at fault.
 - No timer is more than twice the longest current timer from its route down, unless it's the minimum. That never causes a refusal.
+- A route's rejections never change its curve. They can only decide whether it has enough records to get one.
 - Tuning always ends. The proof doesn't say how soon.
 
 Proved about the report:
 - It's the report of the routes that were read, and its timers meet those three rules and the bound on growth, for the options that were parsed. If the run succeeds, it's all that goes to standard output, and nothing goes there unless tuning succeeded.
-- Each route has one row, in order, with its own name, counts, current timer and new timer.
-- A row says `kept` exactly if the route has too few records. Any other says `never answered` exactly if all its records are failures, or else `extrapolated` exactly if its timer has grown and is longer than at least 99% of its recorded delays.
+- Each route has one row, in order, with its own name, counts, current timer and new timer. There's a `rejected` column exactly if some record is a rejection.
+- A row says `kept` exactly if the route has too few records. Any other says `never answered` exactly if none of its records is an answer, or else `extrapolated` exactly if its timer has grown and is longer than at least 99% of its recorded delays.
 - A row that's neither `kept` nor `never answered` says `poor fit` exactly if tuning judged its fit to be poor. That judgment is only tested.
 
 The proofs start from the parsed options and the files' text, and stop at the cells that are handed to the library that lines up the table. They rely on the claims of Stet's own libraries, including what counts as CSV, and suppose that memory doesn't run out.
 
 Only tested:
-- The fit: against known distributions and a plainly written likelihood, for convergence over sweeps of inputs, that a few answers past the timer barely move it, and that instant answers only take their own share of the calls.
-- Which routes fit poorly, and what they're forecast to do, against a plain version that tries every tenth.
+- The fit: against known distributions and a plainly written likelihood, with and without early timeouts, for convergence over sweeps of inputs, that a few answers past the timer barely move it, and that instant answers only take their own share of the calls.
+- Which routes fit poorly, and what each route is forecast to do, against a plain version that hands on each timeout's weight and tries every tenth.
+- That the forecasts never count a rejection as an answer, or as longer than it took.
 - The expected setup time, against simulated calls, and that dropping calls doesn't count as fast.
 - That no timers within the rules and the bound on growth are faster, by the report's forecasts, to one part in a billion, and that no timer could be shortened without losing answers. Both are checked by trying all timers on small networks.
 - Parsing the options, their defaults, opening the files, that the command refuses nothing else, the exit codes, and the messages with their line numbers and route names.
-- The table's headings and layout, its `median` and `spread`, the words after `extrapolated`, and the lines below it.
+- The table's other headings and its layout, its `median` and `spread`, the words after `extrapolated`, and the lines below it.
 
 Checked at run time: that Newton's method converged. The program panics if it didn't, so that could still turn away valid input, though no such input is known. It's proved that nothing else panics, from reading the files to printing the report.

@@ -17,10 +17,10 @@ northtel,1.52s
 northtel,2.23s
 northtel,2.14s
 northtel,1.30s
-northtel,failed
+northtel,rejected 0.28s
 northtel,2.96s
-citylink,failed
-northtel,failed
+citylink,timeout 4s
+northtel,timeout 12s
 bluewave,3.87s
 citylink,2.39s
 bluewave,2.58s
@@ -28,7 +28,7 @@ northtel,1.08s
 northtel,1.42s
 bluewave,2.00s
 northtel,2.10s
-citylink,failed
+citylink,timeout 4s
 northtel,3.00s
 bluewave,2.06s
 citylink,3.16s
@@ -43,14 +43,14 @@ bluewave,2.55s
 northtel,2.60s
 northtel,2.29s
 citylink,3.00s
-northtel,failed
+northtel,rejected 0.35s
 northtel,3.44s
 northtel,1.94s
 bluewave,3.54s
-northtel,failed
-bluewave,failed
+northtel,timeout 12s
+bluewave,timeout 12s
 satcom,failed
-northtel,failed
+northtel,rejected 0.22s
 citylink,2.25s
 bluewave,1.19s
 northtel,2.64s
@@ -60,18 +60,18 @@ citylink,3.59s
 northtel,1.87s
 northtel,3.07s
 northtel,2.42s
-bluewave,failed
+bluewave,rejected 0.31s
 northtel,3.19s
 northtel,2.74s
 northtel,2.41s
 northtel,3.46s
 northtel,1.17s
 northtel,1.05s
-northtel,failed
+northtel,timeout 2.5s
 northtel,1.41s
 citylink,3.51s
 bluewave,1.45s
-northtel,failed
+northtel,rejected 0.41s
 northtel,1.16s
 northtel,1.11s
 northtel,1.50s
@@ -86,7 +86,7 @@ citylink,2.20s
 northtel,2.52s
 bluewave,3.88s
 northtel,2.29s
-northtel,failed
+northtel,rejected 0.28s
 northtel,2.93s
 northtel,1.82s
 citylink,3.36s
@@ -94,7 +94,7 @@ northtel,1.42s
 bluewave,3.31s
 northtel,2.00s
 northtel,1.27s
-northtel,failed
+northtel,timeout 12s
 citylink,2.72s
 northtel,1.58s
 bluewave,3.40s
@@ -106,13 +106,13 @@ northtel,1.62s
 northtel,2.78s
 northtel,2.55s
 satcom,2.01s
-bluewave,failed
+bluewave,timeout 12s
 northtel,2.99s
-northtel,failed
+northtel,rejected 0.35s
 citylink,3.40s
 bluewave,4.33s
 northtel,2.82s
-northtel,failed
+northtel,timeout 12s
 bluewave,2.84s
 northtel,1.91s
 northtel,1.80s
@@ -121,19 +121,19 @@ bluewave,2.45s
 northtel,1.14s
 bluewave,3.25s
 citylink,2.95s
-bluewave,failed
+bluewave,timeout 3s
 citylink,2.19s
-citylink,failed
+citylink,timeout 4s
 northtel,3.69s
 bluewave,3.85s
-citylink,failed
+citylink,timeout 4s
 bluewave,2.84s
 bluewave,2.96s
 citylink,2.27s
-citylink,failed
+citylink,timeout 4s
 citylink,2.11s
-citylink,failed
-northtel,failed
+citylink,timeout 4s
+northtel,rejected 0.22s
 northtel,2.64s
 northtel,2.60s
 bluewave,1.98s
@@ -150,13 +150,13 @@ bluewave,1.44s
 northtel,3.19s
 bluewave,failed
 northtel,1.95s
-citylink,failed
+citylink,timeout 4s
 citylink,3.05s
 northtel,2.38s
 northtel,2.31s
 northtel,1.86s
 northtel,0.87s
-bluewave,failed
+bluewave,timeout 12s
 citylink,3.79s
 northtel,2.35s
 bluewave,3.41s
@@ -164,7 +164,7 @@ northtel,2.07s
 northtel,2.29s
 bluewave,2.13s
 bluewave,2.75s
-northtel,failed
+northtel,timeout 2.5s
 bluewave,2.45s
 northtel,2.80s
 bluewave,4.31s
@@ -174,10 +174,10 @@ northtel,1.59s
 citylink,3.80s
 northtel,1.50s
 northtel,1.97s
-bluewave,failed
+bluewave,rejected 0.31s
 northtel,1.86s
 satcom,2.75s
-bluewave,failed
+bluewave,timeout 12s
 northtel,3.32s
 bluewave,2.15s
 bluewave,4.45s
@@ -188,33 +188,33 @@ northtel,2.56s
 bluewave,3.58s
 northtel,2.37s
 satcom,2.97s
-bluewave,failed
+bluewave,timeout 3s
 citylink,2.48s
 citylink,3.19s
 bluewave,1.92s
 northtel,2.34s
 bluewave,failed
-northtel,failed
+northtel,rejected 0.41s
 northtel,2.27s
 northtel,1.26s
 northtel,failed
-bluewave,failed
+bluewave,timeout 12s
 northtel,1.26s
 northtel,2.34s
 northtel,2.83s
 northtel,2.29s
 northtel,3.43s
 bluewave,3.15s
-bluewave,failed
+bluewave,rejected 0.31s
 bluewave,4.91s
 citylink,3.44s
 citylink,2.87s
-bluewave,failed
-bluewave,failed
+bluewave,timeout 12s
+bluewave,timeout 3s
 citylink,3.90s
 northtel,3.02s
 citylink,3.73s
-citylink,failed
+citylink,timeout 4s
 citylink,3.17s
 bluewave,2.00s
 satcom,3.36s
@@ -222,6 +222,6 @@ citylink,3.43s
 bluewave,2.61s
 northtel,2.28s
 bluewave,2.63s
-citylink,failed
+citylink,timeout 4s
 bluewave,failed
 citylink,3.00s

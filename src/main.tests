@@ -19,6 +19,28 @@ fn refusal(exit_code: u8, message: Str) -> CommandResult {
 
 test "the example in README.md" with scenarios {
   expected = """
+    route     records  failed  rejected  median  spread  before  after
+    northtel      120      16         8  2.151s    0.34   12.0s   4.9s
+    bluewave       60      15         3  2.743s    0.34   12.0s   4.9s
+    citylink       40       9         0  3.249s    0.24    4.0s   4.9s  extrapolated: longer than any recorded delay
+    satcom          6       1         0       -       -    4.0s   4.0s  kept: fewer than 30 records
+
+    Expected setup time: 3.299s before, 2.800s after
+    Dials that no route answers: 0.17% before, 0.07% after
+
+    """
+  with_example(() => {
+    expect run_command("routes records") == CommandResult { stdout: expected }
+  })
+}
+
+test "the same example with only bare failures" with scenarios {
+  records = example_records.utf8_lossy().lines().map(line => {
+    is_timed = line.contains(",rejected ") or line.contains(",timeout ")
+    if is_timed { "{line.cut(',').0},failed\n" } else { "{line}\n" }
+  })
+
+  expected = """
     route     records  failed  median  spread  before  after
     northtel      120      16  2.138s    0.34   12.0s   4.4s
     bluewave       60      15  2.704s    0.34   12.0s   4.4s
@@ -30,7 +52,7 @@ test "the example in README.md" with scenarios {
 
     """
   with_example(() => {
-    expect run_command("routes records") == CommandResult { stdout: expected }
+    expect run_command("routes -", input: records.join("")) == CommandResult { stdout: expected }
   })
 }
 
