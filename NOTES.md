@@ -1,20 +1,22 @@
 # Notes
 
 ## Open questions
-- May this tie be mended, though it changes a report for files without the new forms? If a poorly fitted route answers every call, and two timers are exactly as fast, rounding can give it a tenth past its cutoff and not the shorter one. With a timer of 20s, `--redial 1s`, 60 delays of 1s and 81 of 5.7s, it gets 20.1s, where 1.0s is as fast. It's left so, since such files have to get the report that they did.
+- Should `--min-gain` ever keep current timers that are outside the limits or increase down the order? For now it doesn't, however small the saving, since rules 1 and 2 have to hold. The report is then the one without the option.
 
 ## Rules that must always hold
 1. Every timer I'm given is a whole number of tenths of a second, within my minimum and maximum.
 2. No route gets a longer timer than a route above it.
 3. A route with too few records keeps its timer, and the report tells me so.
 4. A delay such as "2.35s" is read as exactly that many milliseconds, and text that isn't a delay is rejected.
-5. No other timers that meet rules 1 to 3 and 9 set up calls faster, going by the forecasts that the report uses.
+5. No other timers that meet rules 1 to 3 and 9 set up calls faster, going by the forecasts that the report uses, unless it says `No change`.
 6. I'm only refused timers when none could meet rules 1 to 3.
 7. Dropping calls never counts as setting them up quickly.
 8. A row says `poor fit` exactly when its records contradict its curve, by the measure in README.md.
 9. No timer more than doubles the longest current timer from its route down, unless my minimum forces it. This never gets me refused.
 10. A rejection never counts as an answer, never costs longer than it took, and never bends its route's curve.
 11. Each record is counted once, as its own kind, with exactly its time.
+12. A saving of `--min-gain` or more is never held back.
+13. A report that says `No change` changes no timer.
 
 ## Other rules
 - Current timers, `--min` and `--max` have to be whole tenths above zero too. Others are rejected, and not rounded.
@@ -42,3 +44,5 @@
 - A timer is marked `extrapolated` only if it has grown, and is longer than at least 99% of the delays recorded for its route.
 - If no route is expected to answer, the setup time is printed as `unknown`.
 - The new timers can be slower than current ones that break the limits or the order, and the report then says so.
+- A saving that falls short of `--min-gain` by under a trillionth of the setup time before counts as reaching it, since that's only rounding. Best timers that are the current ones always save exactly nothing.
+- The saving that's printed is rounded, so it can read the same as `--min-gain`. It's never negative.
