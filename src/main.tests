@@ -639,3 +639,20 @@ test "past its reach, a poor fit follows its curve and its later rejections" wit
     """
   expect_report("split,8.0s\n", records, expected, "routes records --redial 20s")
 }
+
+// A poor fit that answers every call. With a redial of 1s, a timer of 1s is as fast as any longer.
+fn tied_records() -> Text {
+  records_of("solo", List.filled(60, 1000) + List.filled(81, 5700), 0)
+}
+
+test "a tie doesn't send a timer past its cutoff" with scenarios {
+  expected = """
+    route  records  failed  median  spread  before  after
+    solo       141       0  2.718s    0.86   20.0s   1.0s  poor fit: tuned from its records
+
+    Expected setup time: 3.700s before, 3.700s after
+    Dials that no route answers: 0.00% before, 57.45% after
+
+    """
+  expect_report("solo,20.0s\n", tied_records(), expected, "routes records --redial 1s")
+}

@@ -214,9 +214,8 @@ fn route_choices(
     // The wait only grows, so no longer timer can be cheaper. This keeps a huge maximum quick.
     //
     // It stops growing once each call is answered or rejected, and a cost within the margin would
-    // then never end the search. NOTES.md says why a route that answers every call is left out.
-    slack = if attempt.answered < 1.0 { margin } else { 0.0 }
-    if attempt.wait + least_onward_cost >= least_cost - slack { break }
+    // then never end the search.
+    if attempt.wait + least_onward_cost >= least_cost - margin { break }
   }
 
   choices

@@ -441,6 +441,22 @@ test "of two equally fast timers, the shorter is chosen for a route that rejects
   expect tuning.timers == [Timer { tenths: 11 }]
 }
 
+test "of two equally fast timers, the shorter is chosen for a route that answers every call" {
+  // Waiting for the slow calls takes as long as redialing them, in each of these.
+  (quick, slow, slow_ms) = each((20, 27, 5700), (10, 10, 5000), (30, 15, 4000), (10, 20, 7000))
+  scale = each(3..20)
+  route = Route {
+    name: "a",
+    timer: Timer { tenths: each(slow_ms / 100, 200) },
+    delays: List.filled(scale * quick, Delay { ms: 1000 })
+      + List.filled(scale * slow, Delay { ms: slow_ms }),
+  }
+
+  tuning = tune([route], Settings { ..settings, redial: Delay { ms: 1000 } })
+  expect (tuning.before.setup - tuning.after.setup).abs() < 1e-12
+  expect tuning.timers == [Timer { tenths: 10 }]
+}
+
 test "with rejections, a maximum past the bound on growth isn't searched" {
   route = Route {
     name: "a",
