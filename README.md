@@ -38,6 +38,13 @@ The report's `failed` column counts the last three. If any record is a rejection
 | `--min`, `--max` | `1s`, `30s` | The shortest and the longest timer allowed. |
 | `--min-records` | `30` | A route with fewer records keeps its timer. |
 | `--redial` | `10s` | How long a caller takes to dial again when no route answers. Raise it to drop fewer calls. |
+| `--min-gain` | `0s` | The least saving that's worth a change of timers. It takes any delay, such as `0.05s` or `10ms`. |
+
+The *saving* is the whole network's expected setup time before, less the one with the best timers, and isn't rounded. If it's less than `--min-gain`, the report repeats the current timers and their figures, exits with 0, and ends with a line such as:
+
+    No change: the best timers would save only 0.026s.
+
+The option does nothing if it's `0s`, if either setup time would be `unknown`, or if the current timers are outside the limits or increase down the order.
 
 It exits with 1 if the timers that have to be kept are outside the limits or increase down the order, with 2 for a wrong option or input, and with 3 if output was lost. A closed pipe ends it quietly with 141.
 

@@ -5,6 +5,7 @@ import io
 import system
 import ./delay { Delay }
 import ./fit
+import ./gain
 import ./report
 import ./routes { Route }
 import ./rows { InvalidInput }
@@ -22,6 +23,7 @@ data Options {
   max: Timer = Timer { tenths: 300 },    // the longest timer allowed
   min_records: RecordCount = 30,         // a route with fewer records keeps its timer
   redial: Delay = Delay { ms: 10_000 },  // how long a caller takes to redial if no route answers
+  min_gain: Delay = Delay { ms: 0 },     // the least saving in setup time that's worth a change
 } where min.tenths <= max.tenths, "--min is above --max"
 
 Options is cli.Cli { routes as "ROUTES", records as "RECORDS" }
@@ -101,10 +103,11 @@ fn run(options: Options) {
     redial: options.redial,
   }
 
-  tuning = tune.tune(listed, settings) catch conflict {
+  best = tune.tune(listed, settings) catch conflict {
     fail Failure { exit_code: 1, message: report.explain(conflict, listed, settings) }
   }
 
+  tuning = gain.hold_back(best, listed, settings.limits, options.min_gain)
   io.with_stdout(add => add(report.report(listed, tuning, settings))) catch e {
     fail Failure { exit_code: 3, message: "output was lost: {e}" }
   }

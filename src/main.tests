@@ -119,7 +119,18 @@ test "wrong input is named, with its line" with scenarios {
 }
 
 test "a wrong option is rejected" with scenarios {
-  option = each("--min 1.25s", "--min 0s", "--min 31s", "--max 5", "--redial x", "--min-records 0")
+  option = each(
+    "--min 1.25s",
+    "--min 0s",
+    "--min 31s",
+    "--max 5",
+    "--redial x",
+    "--min-records 0",
+    "--min-gain 5%",
+    "--min-gain 1",
+    "--min-gain -1s",
+    "--min-gain 0.0005s",
+  )
   with_example(() => {
     outcome = run_command("routes records {option}")
     expect outcome.exit_code == 2 and outcome.stdout == ""
@@ -162,6 +173,7 @@ test "the printed table follows the rules, for any files and options" (
   drawn: List<Record>,
   ends: (Tenths, Tenths),
   min_records: Minimum,
+  min_gain_ms: u16?,
 ) with scenarios {
   (low, high) = (min(ends.0, ends.1), max(ends.0, ends.1))
   records = drawn.map(record => Record { ..record, route: record.route % timers.size })
@@ -178,7 +190,8 @@ test "the printed table follows the rules, for any files and options" (
   with_example(() => {
     write_file("routes", routes_file)
     options = "--min {100 * low}ms --max {100 * high}ms --min-records {min_records}"
-    outcome = run_command("routes - {options}", input: records_file)
+    gain_option = if min_gain_ms is some(ms) { " --min-gain {ms}ms" } else { "" }
+    outcome = run_command("routes - {options}{gain_option}", input: records_file)
     if not ([high] + kept + [low]).reversed().is_sorted() {
       expect outcome.exit_code == 1 and outcome.stdout == ""
       return
@@ -189,6 +202,11 @@ test "the printed table follows the rules, for any files and options" (
     expect lines[1 + timers.size] == ""
     has_rejections = records.any(record => record.outcome is :rejected(_))
     expect lines[0].words().get(3) == if has_rejections { "rejected" } else { "median" }
+
+    is_held_back = outcome.stdout.contains("No change")
+    if not is_held_back {
+      expect outcome == run_command("routes - {options}", input: records_file)
+    }
 
     var above = high
     for at, before in timers {
@@ -207,7 +225,7 @@ test "the printed table follows the rules, for any files and options" (
       expect low <= after <= above
       expect after == low or timers[at..].any(current => after <= 2 * current)
       expect (cells.get(7) == "kept:") == (own.size < min_records)
-      if own.size < min_records { expect after == before }
+      if own.size < min_records or is_held_back { expect after == before }
       above = after
     }
   })
@@ -655,4 +673,182 @@ test "a tie doesn't send a timer past its cutoff" with scenarios {
 
     """
   expect_report("solo,20.0s\n", tied_records(), expected, "routes records --redial 1s")
+}
+
+test "the help gives the minimum gain" with scenarios {
+  with_example(() => {
+    expect run_command("--help").stdout
+      .lines()
+      .any(line => line.starts_with("  --min-gain ") and line.ends_with("(0.0s by default)"))
+  })
+}
+
+// Two routes whose best timers save a little under 0.026s over timers of 7s.
+fn steady_records() -> Text {
+  north = [
+    990, 1160, 1260, 1340, 1410, 1470, 1530, 1580, 1620, 1670, 1720, 1760, 1800, 1840, 1890, 1930,
+    1970, 2010, 2050, 2090, 2140, 2180, 2220, 2270, 2310, 2360, 2410, 2460, 2510, 2570, 2630, 2690,
+    2750, 2820, 2900, 2980, 3070, 3170, 3290, 3430, 3600, 3830, 4170, 4880,
+  ]
+  south = [
+    1350, 1600, 1750, 1860, 1960, 2050, 2140, 2210, 2290, 2360, 2440, 2510, 2580, 2650, 2720, 2790,
+    2860, 2940, 3010, 3090, 3180, 3260, 3360, 3450, 3560, 3670, 3800, 3940, 4100, 4280, 4520, 4820,
+    5270, 6220,
+  ]
+  records_of("north", north, 0)
+    + timed("north", "rejected", List.filled(4, 300))
+    + timed("north", "timeout", [7000, 7000])
+    + records_of("south", south, 0)
+    + timed("south", "rejected", List.filled(3, 400))
+    + timed("south", "timeout", [7000, 7000, 7000])
+}
+
+test "a saving under the minimum gain changes no timer" with scenarios {
+  expected = """
+    route  records  failed  rejected  median  spread  before  after
+    north       50       6         4  2.201s    0.35    7.0s   7.0s
+    south       40       6         3  2.919s    0.35    7.0s   7.0s
+
+    Expected setup time: 2.972s before, 2.972s after
+    Dials that no route answers: 1.80% before, 1.80% after
+    No change: the best timers would save only 0.026s.
+
+    """
+  command = "routes records --min-gain {each("0.05s", "26ms", "9223372036854775807ms")}"
+  expect_report("north,7.0s\nsouth,7.0s\n", steady_records(), expected, command)
+}
+
+test "a saving over the minimum gain gets the best timers" with scenarios {
+  expected = """
+    route  records  failed  rejected  median  spread  before  after
+    north       50       6         4  2.201s    0.35    7.0s   5.9s
+    south       40       6         3  2.919s    0.35    7.0s   5.9s
+
+    Expected setup time: 2.972s before, 2.947s after
+    Dials that no route answers: 1.80% before, 1.99% after
+
+    """
+  command = "routes records --min-gain {each("10ms", "25ms")}"
+  expect_report("north,7.0s\nsouth,7.0s\n", steady_records(), expected, command)
+}
+
+test "with no change, a poor fit and a kept route have their usual remarks" with scenarios {
+  north = [
+    820, 980, 1080, 1160, 1230, 1290, 1350, 1400, 1450, 1500, 1550, 1600, 1640, 1690, 1740, 1780,
+    1830, 1880, 1930, 1980, 2030, 2080, 2130, 2180, 2240, 2300, 2370, 2430, 2500, 2580, 2660, 2750,
+    2850, 2960, 3100, 3250, 3440, 3690, 4080, 4900,
+  ]
+  south = [
+    900, 950, 980, 1000, 1020, 1040, 1050, 1070, 1080, 1090, 1110, 1120, 1140, 1150, 1170, 1190,
+    1210, 1230, 1270, 1340, 3730, 3850, 3920, 3970, 4010, 4050, 4090, 4120, 4150, 4180, 4220, 4250,
+    4280, 4320, 4350, 4390, 4440, 4500, 4580, 4720,
+  ]
+  expected = """
+    route  records  failed  median  spread  before  after
+    north       40       0  1.999s    0.39    6.0s   6.0s
+    south       42       2  2.276s    0.71    5.0s   5.0s  poor fit: tuned from its records
+    spare        4       1       -       -    3.0s   3.0s  kept: fewer than 30 records
+
+    Expected setup time: 2.167s before, 2.167s after
+    Dials that no route answers: 0.01% before, 0.01% after
+    No change: the best timers would save only 0.006s.
+
+    """
+  records = records_of("north", north, 0)
+    + records_of("south", south, 2)
+    + records_of("spare", [1800, 2100, 2400], 1)
+  expect_report(
+    "north,6.0s\nsouth,5.0s\nspare,3.0s\n",
+    records,
+    expected,
+    "routes records --min-gain 0.2s",
+  )
+}
+
+test "best timers that are the current ones are no change, unless the minimum is 0s"
+    with scenarios {
+  solo = [
+    1030, 1190, 1280, 1360, 1420, 1470, 1520, 1570, 1610, 1650, 1700, 1740, 1780, 1820, 1860, 1900,
+    1940, 1980, 2020, 2060, 2110, 2150, 2200, 2250, 2300, 2360, 2420, 2480, 2550, 2630, 2720, 2820,
+    2950, 3120, 3360, 3870,
+  ]
+  usual = """
+    route  records  failed  median  spread  before  after
+    solo        40       4  2.006s    0.30    4.5s   4.5s
+
+    Expected setup time: 3.699s before, 3.699s after
+    Dials that no route answers: 10.00% before, 10.00% after
+
+    """
+  (min_gain, ending) =
+    each(("0s", ""), ("1ms", "No change: the best timers would save only 0.000s.\n"))
+  expect_report(
+    "solo,4.5s\n",
+    records_of("solo", solo, 4),
+    usual + ending,
+    "routes records --min-gain {min_gain}",
+  )
+}
+
+test "the minimum gain does nothing if the setup times are unknown" with scenarios {
+  expected = """
+    route  records  failed  median  spread  before  after
+    dead        30      30       -       -    5.0s   1.0s  never answered
+
+    Expected setup time: unknown before, unknown after
+    Dials that no route answers: 100.00% before, 100.00% after
+    By these records, no route would answer within any timers that are allowed.
+
+    """
+  expect_report("dead,5.0s\n", records_of("dead", [], 30), expected, "routes records --min-gain 5s")
+}
+
+test "a timer that's held back isn't called extrapolated" with scenarios {
+  delays = List.filled(6, 1000) + List.filled(54, 2000) + List.filled(60, 3000)
+  expected = """
+    route  records  failed  median  spread  before  after
+    whole      200      80  2.900s    0.36    3.0s   3.0s  poor fit: tuned from its records
+
+    Expected setup time: 11.117s before, 11.117s after
+    Dials that no route answers: 40.00% before, 40.00% after
+    No change: the best timers would save only 7.816s.
+
+    """
+  expect_report(
+    "whole,3.0s\n",
+    records_of("whole", delays, 80),
+    expected,
+    "routes records --min-gain 8s",
+  )
+}
+
+test "a dead route's wait that's exactly the minimum gain is saved" with scenarios {
+  // The second route answers every call within 1s, so the saving is what the first timer loses.
+  records =
+    records_of("dead", [], 30) + records_of("live", List.filled(90, 200) + List.filled(70, 900), 0)
+  with_example(() => {
+    write_file("records", "route,delay\n{records}")
+    for ms in 100..=2000 by 100 {
+      write_file("routes", "route,timer\ndead,{1000 + ms}ms\nlive,1s\n")
+      expect run_command("routes records --min-gain {ms}ms") == run_command("routes records")
+      expect run_command("routes records --min-gain {ms + 1}ms").stdout
+        .ends_with("would save only {(F64(ms) / 1000.0).to_fixed(3)}s.\n")
+    }
+  })
+}
+
+test "current timers that break the limits or the order change, for any gain" with scenarios {
+  (routes, limits) = each(
+    ("north,7s\nsouth,7s\n", "--max 6.9s"),
+    ("north,7s\nsouth,7s\n", "--max 2s"),
+    ("north,7s\nsouth,7s\n", "--min 7.1s"),
+    ("north,5.9s\nsouth,6s\n", "--max 30s"),
+  )
+  with_example(() => {
+    write_file("routes", "route,timer\n{routes}")
+    write_file("records", "route,delay\n{steady_records()}")
+    usual = run_command("routes records {limits}")
+    expect usual.exit_code == 0
+    expect run_command("routes records {limits} --min-gain 60s") == usual
+  })
 }

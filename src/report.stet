@@ -159,7 +159,9 @@ fn summary(tuning: Tuning) -> Text {
   var text = "Expected setup time: {seconds(before.setup)} before, {seconds(after.setup)} after\n"
   text += "Dials that no route answers: "
   text += "{percent(before.unanswered)} before, {percent(after.unanswered)} after\n"
-  if after.setup == F64.infinity() {
+  if tuning.forgone_saving is some(saving) {
+    text += "No change: the best timers would save only {seconds(saving)}.\n"
+  } else if after.setup == F64.infinity() {
     text += "By these records, no route would answer within any timers that are allowed.\n"
   } else if after.setup > before.setup + 0.0005 {  // Less than that wouldn't show in the times.
     text += "The current timers are faster, but break the limits or increase down the order.\n"

@@ -53,6 +53,11 @@ pub data Limits { min: Timer, max: Timer } where min.tenths <= max.tenths
 
 pub fn Limits.allows(self, timer: Timer) -> Bool { @min.tenths <= timer.tenths <= @max.tenths }
 
+// Whether the timers are within the limits, and don't increase down the order.
+pub fn are_valid(timers: [Timer], limits: Limits) -> Bool {
+  timers.all(timer => limits.allows(timer)) and timers.map(timer => -timer.tenths).is_sorted()
+}
+
 // Why the timers that have to be kept rule out every answer. Routes are given by position.
 pub type Conflict = outside_limits(Size) | out_of_order(Size, Size)
 

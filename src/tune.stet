@@ -12,7 +12,13 @@ import ./times
 pub data Settings { limits: Limits, min_records: Int, redial: Delay }
 
 // `models` and `timers` have an item for each route.
-pub data Tuning { models: List<Model>, timers: List<Timer>, before: Forecast, after: Forecast }
+pub data Tuning {
+  models: List<Model>,
+  timers: List<Timer>,
+  before: Forecast,
+  after: Forecast,
+  forgone_saving: F64? = none,  // the seconds that the best timers would save, if they're held back
+}
 
 pub fn keeps_timer(route: Route, settings: Settings) -> Bool {
   route.record_count() < settings.min_records
