@@ -88,6 +88,8 @@ Proved about tuning:
 
 Proved about the report:
 - It's the report of the routes that were read, and its timers meet those three rules and the bound on growth, for the options that were parsed. If the run succeeds, it's all that goes to standard output, and nothing goes there unless tuning succeeded.
+- It has the best timers, whose search never sees `--min-gain`, unless their saving is less than that. So a saving of `--min-gain` or more is never held back, as the forecasts give it in floating point. Nor is any if the option is `0s` or a setup time is unknown.
+- If the line after the figures says `No change`, every timer is the current one, and the forecast after is the one before.
 - Each route has one row, in order, with its own name, counts, current timer and new timer. There's a `rejected` column exactly if some record is a rejection.
 - A row says `kept` exactly if the route has too few records. Any other says `never answered` exactly if none of its records is an answer, or else `extrapolated` exactly if its timer has grown and is longer than at least 99% of its recorded delays.
 - A row that's neither `kept` nor `never answered` says `poor fit` exactly if tuning judged its fit to be poor. That judgment is only tested.
@@ -99,8 +101,9 @@ Only tested:
 - Which routes fit poorly, and what each route is forecast to do, against a plain version that hands on each timeout's weight and tries every tenth.
 - That the forecasts never count a rejection as an answer, or as longer than it took.
 - The expected setup time, against simulated calls, and that dropping calls doesn't count as fast.
-- That no timers within the rules and the bound on growth are faster, by the report's forecasts, to one part in a billion, and that no timer could be shortened without losing answers. Both are checked by trying all timers on small networks.
+- That no timers within the rules and the bound on growth are faster than the best ones, by the report's forecasts, to one part in a billion, and that no timer could be shortened without losing answers. Both are checked by trying all timers on small networks.
+- That a saving under `--min-gain` is held back whenever the current timers are allowed, and that rounding doesn't hold back one of exactly `--min-gain`.
 - Parsing the options, their defaults, opening the files, that the command refuses nothing else, the exit codes, and the messages with their line numbers and route names.
-- The table's other headings and its layout, its `median` and `spread`, the words after `extrapolated`, and the lines below it.
+- The table's other headings and its layout, its `median` and `spread`, the words after `extrapolated`, and the figures and other words in the lines below it.
 
 Checked at run time: that Newton's method converged. The program panics if it didn't, so that could still turn away valid input, though no such input is known. It's proved that nothing else panics, from reading the files to printing the report.

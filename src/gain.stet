@@ -8,9 +8,34 @@ import ./tune { Tuning }
 // under that.
 const rounding_error = 1e-12
 
+// Whether `shown` is the best tuning untouched, or else changes no timer and no figure, and gives
+// up less than `min_gain`.
+pub spec fn is_best_or_no_change(
+  shown: Tuning,
+  best: Tuning,
+  routes: [Route],
+  min_gain: Delay,
+) -> Bool {
+  forgone = shown.forgone_saving else return identical(shown, best)
+  saving = best.before.setup - best.after.setup
+  min_gain.ms > 0
+    and saving < F64(min_gain.ms) / 1000.0
+    and best.before.setup != F64.infinity()
+    and best.after.setup != F64.infinity()
+    and forgone == (if saving > 0.0 { saving } else { 0.0 })
+    and shown.timers == routes.map(route => route.timer)
+    and identical(shown.models, best.models)
+    and identical(shown.before, best.before)
+    and identical(shown.after, best.before)
+}
+
 // Returns `best`, or the current timers if it saves less than `min_gain`. Current timers that break
 // the limits or the order have to change, however little that saves.
 pub fn hold_back(take best: Tuning, routes: [Route], limits: Limits, min_gain: Delay) -> Tuning {
+  claim if (old best).forgone_saving is none {
+    is_best_or_no_change(result, old best, routes, min_gain)
+  }
+
   current = routes.map(route => route.timer)
   if not (timer.are_valid(current, limits) and saves_too_little(best, current, min_gain)) {
     return best

@@ -87,6 +87,12 @@ fn run(options: Options) {
       and tune.grows_gradually(tuning.timers, shown, settings)
   }
 
+  // It has the best timers, unless they save less than --min-gain. It then changes no timer.
+  claim before report.report(shown, tuning, _) {
+    last tune.tune returned best
+      and gain.is_best_or_no_change(tuning, best, shown, options.min_gain)
+  }
+
   claim if succeeds {
     last report.report returned text and io.printed() == text.bytes
   }

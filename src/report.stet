@@ -13,6 +13,8 @@ pub fn report(routes: [Route], tuning: Tuning, settings: Settings) -> Text {
     unicode.format_table(table_rows(routes, tuning, settings), alignments(routes))
   )
 
+  claim result.ends_with(closing_line(tuning))
+
   listing = unicode.format_table(table_rows(routes, tuning, settings), alignments(routes))
   "{listing}\n{summary(tuning)}"
 }
@@ -159,15 +161,22 @@ fn summary(tuning: Tuning) -> Text {
   var text = "Expected setup time: {seconds(before.setup)} before, {seconds(after.setup)} after\n"
   text += "Dials that no route answers: "
   text += "{percent(before.unanswered)} before, {percent(after.unanswered)} after\n"
-  if tuning.forgone_saving is some(saving) {
-    text += "No change: the best timers would save only {seconds(saving)}.\n"
-  } else if after.setup == F64.infinity() {
-    text += "By these records, no route would answer within any timers that are allowed.\n"
-  } else if after.setup > before.setup + 0.0005 {  // Less than that wouldn't show in the times.
-    text += "The current timers are faster, but break the limits or increase down the order.\n"
-  }
+  text + closing_line(tuning)
+}
 
-  text
+// This is empty for most reports.
+fn closing_line(tuning: Tuning) -> Text {
+  claim result.starts_with("No change") == (tuning.forgone_saving is not none)
+
+  if tuning.forgone_saving is some(saving) {
+    "No change: the best timers would save only {seconds(saving)}.\n"
+  } else if tuning.after.setup == F64.infinity() {
+    "By these records, no route would answer within any timers that are allowed.\n"
+  } else if tuning.after.setup > tuning.before.setup + 0.0005 {  // Less wouldn't show in the times.
+    "The current timers are faster, but break the limits or increase down the order.\n"
+  } else {
+    ""
+  }
 }
 
 fn seconds(value: F64) -> Text {

@@ -55,6 +55,8 @@ pub fn Limits.allows(self, timer: Timer) -> Bool { @min.tenths <= timer.tenths <
 
 // Whether the timers are within the limits, and don't increase down the order.
 pub fn are_valid(timers: [Timer], limits: Limits) -> Bool {
+  claim result == follows_rules(timers, timers.map(timer => some(timer)), limits)
+
   timers.all(timer => limits.allows(timer)) and timers.map(timer => -timer.tenths).is_sorted()
 }
 

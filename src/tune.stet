@@ -48,6 +48,7 @@ spec fn must_keep(route: Route, settings: Settings) -> Timer? {
 pub fn tune(routes: [Route], settings: Settings) -> Tuning {
   claim if succeeds { is_acceptable(result.timers, routes, settings) }
   claim if succeeds { grows_gradually(result.timers, routes, settings) }
+  claim if succeeds { result.forgone_saving is none }
   claim if succeeds {
     identical(result.models, routes.map(route => model_of(route, settings)))
   }
