@@ -81,18 +81,22 @@ Proved about tuning:
 - Every chosen timer is a whole number of tenths of a second, within the minimum and the maximum.
 - No route gets a longer timer than a route above it.
 - A route with too few records keeps its timer.
-- Tuning is refused only if no timers could meet those three rules, and it then finds routes that are really at fault.
+- Tuning is refused only if no timers could meet the three rules above, and it then finds routes that are really at fault.
 - No timer is more than twice the longest current timer from its route down, unless it's the minimum. That never causes a refusal.
-- A route's rejections never change its curve. They can only decide whether it has enough records to get one.
+- A route's rejections never change its curve, though they count toward the records that it needs to get one.
 - Tuning always ends. The proof doesn't say how soon.
 
 Proved about the report:
-- It's the report of the routes that were read, and its timers meet those three rules and the bound on growth, for the options that were parsed. If the run succeeds, it's all that goes to standard output, and nothing goes there unless tuning succeeded.
-- It has the best timers, whose search never sees `--min-gain`, unless their saving is less than that. So a saving of `--min-gain` or more is never held back, as the forecasts give it in floating point. Nor is any if the option is `0s` or a setup time is unknown.
-- If the line after the figures says `No change`, every timer is the current one, and the forecast after is the one before.
+- It's about the routes that were read. Its timers follow the rules above on whole tenths, limits, order, kept routes and growth, with or without `--min-gain`.
+- A run that succeeds prints the report and nothing else on standard output. If reading or tuning fails, it prints nothing there.
+- It gives the timers that the search chose, unless `--min-gain` holds them back. That option has no effect on the search.
+- A saving of `--min-gain` or more is never held back. Nothing is held back if the option is `0s` or a setup time is unknown.
+- A report whose closing remark is `No change` changes no timer.
 - Each route has one row, in order, with its own name, counts, current timer and new timer. There's a `rejected` column exactly if some record is a rejection.
 - A row says `kept` exactly if the route has too few records. Any other says `never answered` exactly if none of its records is an answer, or else `extrapolated` exactly if its timer has grown and is longer than at least 99% of its recorded delays.
 - A row that's neither `kept` nor `never answered` says `poor fit` exactly if tuning judged its fit to be poor. That judgment is only tested.
+
+It isn't proved that the search's timers are the fastest, or that the setup times before and after are right. So the proof about `--min-gain` takes the saving as the program works it out.
 
 The proofs start from the parsed options and the files' text, and stop at the cells that are handed to the library that lines up the table. They rely on the claims of Stet's own libraries, including what counts as CSV, and suppose that memory doesn't run out.
 
@@ -100,8 +104,8 @@ Only tested:
 - The fit: against known distributions and a plainly written likelihood, with and without early timeouts, for convergence over sweeps of inputs, that a few answers past the timer barely move it, and that instant answers only take their own share of the calls.
 - Which routes fit poorly, and what each route is forecast to do, against a plain version that hands on each timeout's weight and tries every tenth.
 - That the forecasts never count a rejection as an answer, or as longer than it took.
-- The expected setup time, against simulated calls, and that dropping calls doesn't count as fast.
-- That no timers within the rules and the bound on growth are faster than the best ones, by the report's forecasts, to one part in a billion, and that no timer could be shortened without losing answers. Both are checked by trying all timers on small networks.
+- The expected setup times before and after, against simulated calls, and that dropping calls doesn't count as fast.
+- That no timers within the rules and the bound on growth are faster than those that the search chose, by the report's forecasts, to one part in a billion, and that no timer could be shortened without losing answers. Both are checked by trying all timers on small networks.
 - That a saving under `--min-gain` is held back whenever the current timers are allowed, and that rounding doesn't hold back one of exactly `--min-gain`.
 - Parsing the options, their defaults, opening the files, that the command refuses nothing else, the exit codes, and the messages with their line numbers and route names.
 - The table's other headings and its layout, its `median` and `spread`, the words after `extrapolated`, and the figures and other words in the lines below it.
