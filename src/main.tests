@@ -852,3 +852,13 @@ test "current timers that break the limits or the order change, for any gain" wi
     expect run_command("routes records {limits} --min-gain 60s") == usual
   })
 }
+
+test "the order of the records doesn't change the timer" with scenarios {
+  (quick, slow) = ("north,2s\n".repeat(10), "north,3s\n".repeat(10))
+  rejected = "north,rejected 0.3s\n".repeat(10)
+  with_example(() => {
+    write_file("routes", "route,timer\nnorth,12s\n")
+    expect run_command("routes -", input: "route,delay\n{slow}{quick}{rejected}")
+      == run_command("routes -", input: "route,delay\n{quick}{slow}{rejected}")
+  })
+}
