@@ -103,6 +103,15 @@ pub proof fn rejections_leave_the_curve(route: Route, rejections: List<Delay>, s
   }
 }
 
+// The same records in any order give the same model, down to its rounding.
+pub proof fn order_leaves_the_model(route: Route, other: Route, settings: Settings) {
+  require route.timer == other.timer and route.failures == other.failures
+  require is_permutation(route.delays, other.delays)
+  require is_permutation(route.rejections, other.rejections)
+  require is_permutation(route.timeouts, other.timeouts)
+  claim identical(model_of(route, settings), model_of(other, settings))
+}
+
 fn model_of(route: Route, settings: Settings) -> Model {
   failures = route.failures + route.timeouts.size
   if keeps_timer(route, settings) or route.delays.is_empty() {

@@ -468,3 +468,30 @@ test "with rejections, a maximum past the bound on growth isn't searched" {
   limits = Limits { ..settings.limits, max: Timer { tenths: 90_000_000_000 } }
   expect tune([route], Settings { ..settings, limits }) == tune([route], settings)
 }
+
+// Up to four routes of any kind.
+fn any_network(edit rng: random.Rng) -> List<Route> {
+  var routes = List<Route>()
+  for _ in 0..=rng.below(4) {
+    var route = if rng.chance(0.7) { clustered_route(edit rng) } else { odd_route(edit rng) }
+    if rng.chance(0.5) { add_timed_failures(edit route, edit rng) }
+    routes.push(route)
+  }
+
+  routes
+}
+
+test "the same records in any order give the same tuning, to the last bit" (seed: Int) {
+  var rng = random.new(seed)
+  routes = any_network(edit rng)
+  var shuffled = copy routes
+  for edit route in shuffled {
+    rng.shuffle(edit route.delays)
+    rng.shuffle(edit route.rejections)
+    rng.shuffle(edit route.timeouts)
+  }
+
+  chosen = Settings { ..settings, min_records: [0, 30][rng.below(2)] }
+  expect (some(tune(shuffled, chosen)) catch _ { none })
+    == (some(tune(routes, chosen)) catch _ { none })
+}
