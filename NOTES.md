@@ -17,6 +17,7 @@
 11. Each record is counted once, as its own kind, with exactly its time.
 12. A saving of `--min-gain` or more is never held back.
 13. A report that says `No change` changes no timer.
+14. The same records in any order give the same report.
 
 ## Other rules
 - Current timers, `--min` and `--max` have to be whole tenths above zero too. Others are rejected, and not rounded.

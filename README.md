@@ -84,6 +84,7 @@ Proved about tuning:
 - Tuning is refused only if no timers could meet the three rules above, and it then finds routes that are really at fault.
 - No timer is more than twice the longest current timer from its route down, unless it's the minimum. That never causes a refusal.
 - A route's rejections never change its curve, though they count toward the records that it needs to get one.
+- The order of a route's records never changes its curve, the judgment of its fit, or what it's forecast to do, even in the last bit.
 - Tuning always ends. The proof doesn't say how soon.
 
 Proved about the report:
@@ -106,6 +107,7 @@ Only tested:
 - That the forecasts never count a rejection as an answer, or as longer than it took.
 - The expected setup times before and after, against simulated calls, and that dropping calls doesn't count as fast.
 - That no timers within the rules and the bound on growth are faster than those that the search chose, by the report's forecasts, to one part in a billion, and that no timer could be shortened without losing answers. Both are checked by trying all timers on small networks.
+- That the same records in any order go on to give the same timers and the same report.
 - That a saving under `--min-gain` is held back whenever the current timers are allowed, and that rounding doesn't hold back one of exactly `--min-gain`.
 - Parsing the options, their defaults, opening the files, that the command refuses nothing else, the exit codes, and the messages with their line numbers and route names.
 - The table's other headings and its layout, its `median` and `spread`, the words after `extrapolated`, and the figures and other words in the lines below it.

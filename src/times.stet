@@ -4,11 +4,24 @@ import ./delay { Delay }
 
 pub data Time { delay: Delay, count: F64 }
 
-// Returns each different delay once, shortest first.
-pub fn counted(delays: [Delay]) -> List<Time> {
+pub fn shortest_first(delays: [Delay]) -> List<Delay> {
   var sorted = copy delays
   sorted.sort_by_int(delay => delay.ms)
-  sorted.chunks_by(delay => delay.ms).map(run => Time { delay: run[0], count: F64(run.size) })
+  sorted
+}
+
+pub proof fn sorting_forgets_the_order(delays: [Delay], other: [Delay]) {
+  require is_permutation(delays, other)
+  claim identical(shortest_first(delays), shortest_first(other)) by {
+    permutation_sorted(shortest_first(delays), shortest_first(other), (a, b) => a.ms < b.ms)
+  }
+}
+
+// Returns each different delay once, shortest first.
+pub fn counted(delays: [Delay]) -> List<Time> {
+  shortest_first(delays)
+    .chunks_by(delay => delay.ms)
+    .map(run => Time { delay: run[0], count: F64(run.size) })
 }
 
 // How many records have these times.

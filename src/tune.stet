@@ -105,14 +105,34 @@ pub proof fn rejections_leave_the_curve(route: Route, rejections: List<Delay>, s
 
 // The same records in any order give the same model, down to its rounding.
 pub proof fn order_leaves_the_model(route: Route, other: Route, settings: Settings) {
-  require route.timer == other.timer and route.failures == other.failures
+  require route.name == other.name
+    and route.timer == other.timer
+    and route.failures == other.failures
   require is_permutation(route.delays, other.delays)
   require is_permutation(route.rejections, other.rejections)
   require is_permutation(route.timeouts, other.timeouts)
-  claim identical(model_of(route, settings), model_of(other, settings))
+  claim if model_of(route, settings) returns first {
+    if model_of(other, settings) returns second { identical(first, second) }
+  }
+
+  times.sorting_forgets_the_order(route.delays, other.delays)
+  times.sorting_forgets_the_order(route.rejections, other.rejections)
+  times.sorting_forgets_the_order(route.timeouts, other.timeouts)
 }
 
 fn model_of(route: Route, settings: Settings) -> Model {
+  // A sum of floats depends on their order, and its last bit can settle a timer.
+  sorted = Route {
+    ..route,
+    delays: times.shortest_first(route.delays),
+    rejections: times.shortest_first(route.rejections),
+    timeouts: times.shortest_first(route.timeouts),
+  }
+
+  model_of_sorted(sorted, settings)
+}
+
+fn model_of_sorted(route: Route, settings: Settings) -> Model {
   failures = route.failures + route.timeouts.size
   if keeps_timer(route, settings) or route.delays.is_empty() {
     Model.recorded(route.delays, failures, route.rejections)

@@ -97,20 +97,21 @@ test "no allowed timers are better, going by the fit of each route's own records
 
   var models = List<Model>(), kept = List<Timer?>()
   for route in routes {
-    has_enough = route.delays.size + route.failures >= min_records
+    delays = route.delays.sorted_by(delay => delay.ms)
+    has_enough = delays.size + route.failures >= min_records
     kept.push(if has_enough { none } else { some(route.timer) })
-    if has_enough and route.delays.any(delay => delay.ms > 100) {
-      curve = fit.fit(route.delays, route.failures, F64(route.timer.tenths) / 10.0)
-      tally = Tally(route.delays, route.failures, F64(plain.cutoff_ms(route)) / 1000.0)
+    if has_enough and delays.any(delay => delay.ms > 100) {
+      curve = fit.fit(delays, route.failures, F64(route.timer.tenths) / 10.0)
+      tally = Tally(delays, route.failures, F64(plain.cutoff_ms(route)) / 1000.0)
       is_poor = plain.is_poor_fit(route)
       models.push(Model {
         basis: if is_poor { :poorly_fitted(curve, tally) } else { :fitted(curve) },
         rejections: Rejections.among([], route.record_count()),
       })
-    } else if has_enough and route.delays.size > 0 {
-      models.push(Model.all_instant(route.delays, route.failures))
+    } else if has_enough and delays.size > 0 {
+      models.push(Model.all_instant(delays, route.failures))
     } else {
-      models.push(Model.recorded(route.delays, route.failures))
+      models.push(Model.recorded(delays, route.failures))
     }
   }
 
