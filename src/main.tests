@@ -862,3 +862,31 @@ test "the order of the records doesn't change the timer" with scenarios {
       == run_command("routes -", input: "route,delay\n{quick}{slow}{rejected}")
   })
 }
+
+// The evenly spaced quantiles of a lognormal delay, to the nearest millisecond.
+fn around(count: Size, median_ms: F64, spread: F64) -> List<Int> {
+  List.filled_by(count, at => {
+    var z = 0.0
+    for power in -2..50 {
+      is_low = 0.5 * (-z / 2.0.sqrt()).erfc() < (F64(at) + 0.5) / F64(count)
+      z += 0.5.powi(power) * if is_low { 1.0 } else { -1.0 }
+    }
+
+    (median_ms * (spread * z).exp()).round().to_int() else panic("it's small")
+  })
+}
+
+test "a route with no failures doesn't have its timer raised for no gain" with scenarios {
+  expected = """
+    route  records  failed  median  spread  before  after
+    north      100       0  2.000s    0.30   12.0s   4.9s
+    south      100      10  2.000s    0.30   12.0s   4.4s
+
+    Expected setup time: 2.232s before, 2.158s after
+    Dials that no route answers: 0.10% before, 0.12% after
+
+    """
+  records = records_of("north", around(100, 2000.0, 0.3), 0)
+    + records_of("south", around(90, 2000.0, 0.3), 10)
+  expect_report("north,12s\nsouth,12s\n", records, expected)
+}
