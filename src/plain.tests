@@ -100,7 +100,9 @@ fn curve_of(route: Route) -> Fit {
   early = route.timeouts.filter(timeout => timeout.ms < cutoff)
   failures = route.failures + route.timeouts.count(timeout => timeout.ms >= cutoff)
   delays = route.delays.filter(delay => delay.ms > 100)
-  fit.fit(delays, failures, route.timer.seconds(), times.counted(early))
+  likeliest = fit.fit(delays, failures, route.timer.seconds(), times.counted(early))
+  records = F64(delays.size + failures + early.size)
+  Fit { ..likeliest, answer_share: min(likeliest.answer_share, records / (records + 1.0)) }
 }
 
 // This is only for timers up to the reach, by which all shorter silences weigh nothing.

@@ -101,7 +101,9 @@ test "no allowed timers are better, going by the fit of each route's own records
     has_enough = delays.size + route.failures >= min_records
     kept.push(if has_enough { none } else { some(route.timer) })
     if has_enough and delays.any(delay => delay.ms > 100) {
-      curve = fit.fit(delays, route.failures, F64(route.timer.tenths) / 10.0)
+      var curve = fit.fit(delays, route.failures, F64(route.timer.tenths) / 10.0)
+      records = F64(delays.count(delay => delay.ms > 100) + route.failures)
+      curve.answer_share = min(curve.answer_share, records / (records + 1.0))
       tally = Tally(delays, route.failures, F64(plain.cutoff_ms(route)) / 1000.0)
       is_poor = plain.is_poor_fit(route)
       models.push(Model {
@@ -495,4 +497,23 @@ test "the same records in any order give the same tuning, to the last bit" (seed
   chosen = Settings { ..settings, min_records: [0, 30][rng.below(2)] }
   expect (some(tune(shuffled, chosen)) catch _ { none })
     == (some(tune(routes, chosen)) catch _ { none })
+}
+
+test "no curve is forecast to answer every call, so a longer timer always costs time" (seed: Int) {
+  var rng = random.new(seed)
+  for route in any_network(edit rng) {
+    model = model_of(route, Settings { ..settings, min_records: 1 })
+    curve = model.curve() else continue
+    expect curve.answer_chance(1e30) < 1.0
+
+    // Up to its reach, a poor fit may show that every call has ended.
+    (long, longer) = (Timer { tenths: 1_000_000 }, Timer { tenths: 2_000_000 })
+    if model.basis is :poorly_fitted(_, tally) and tally.within(long).ended.share == 1.0 {
+      continue
+    }
+
+    // At least one record is still waiting, and at least one such call in that many goes silent.
+    least_wait = (longer.seconds() - long.seconds()) / F64(route.record_count() + 1).powi(2)
+    expect model.attempt(longer).wait - model.attempt(long).wait > least_wait
+  }
 }
