@@ -18,6 +18,7 @@
 12. A saving of `--min-gain` or more is never held back.
 13. A report that says `No change` changes no timer.
 14. The same records in any order give the same report.
+15. No curve is forecast to answer every call.
 
 ## Other rules
 - Current timers, `--min` and `--max` have to be whole tenths above zero too. Others are rejected, and not rounded.
@@ -37,8 +38,9 @@
 - A route's cutoff is its current timer. If over 1% of its delays are longer, it's the 99th percentile of its delays. The fit takes any answer after that time as a failure too, though the `failed` column doesn't.
 - Instant answers are left out of the curve and the cutoff. Everywhere else they count as records, answers and recorded delays.
 - A route whose answers are all instant is tuned, but is forecast as a kept route is, and shows `-` for `median` and `spread`.
+- Every timeout is among the n records that cap a curve's share, even one of no length.
 - The spread is at least 0.5 divided by the square root of the number of answers in the curve, so equal delays can be fitted.
-- A poorly fitted route repeats its records with no extra failure, in both forecasts. An answer or a rejection past its reach counts as a call that's still waiting there.
+- Up to its reach, a poorly fitted route repeats its records with no extra failure, in both forecasts. If they're all answered or rejected by then, no call is left for its curve. An answer or a rejection past its reach counts as a call that's still waiting there.
 - For the weights and the reach, an answer or a rejection waited for its recorded time, even if that's past the cutoff.
 - A row that's both extrapolated and a poor fit has the two remarks in that order, with `; ` between them.
 - Of equally good timers for a route, the shortest is chosen. They're judged by the calls that reach that route, however few those are.

@@ -200,6 +200,12 @@ fn likeliest_share<T: Elementary>(found: [Chance<T>]) -> F64 {
 
 fn normal_cdf<T: Elementary>(z: T) -> T { 0.5 * (-z * 0.5.sqrt()).erfc() }
 
+// No number of records shows that a route answers every call, and a curve that did would make any
+// wait free. So a curve that's fitted to n `records` answers at most n calls in n + 1.
+pub fn Fit.capped(take self, records: Int) -> Fit {
+  Fit { ..self, answer_share: min(@answer_share, F64(records) / (F64(records) + 1.0)) }
+}
+
 pub fn Fit.median(self) -> F64 { @log_median.exp() }
 
 // The chance that the route answers within `timer` seconds.

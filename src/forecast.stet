@@ -93,7 +93,7 @@ fn Model.with_rejections(self, others: Attempt, limit: F64) -> Attempt {
 // What happens from `start` to `limit` seconds to the fitted route's calls that are still waiting
 // at `start`. Some of them are yet to be rejected.
 fn Model.after(self, curve: Fit, start: F64, limit: F64) -> Attempt {
-  // A fit leaves some calls waiting wherever its records do, so this isn't zero.
+  // No curve answers every call, so this isn't zero.
   waiting =
     @rejections.other_share() * (1.0 - curve.answer_chance(start)) + @rejections.share_after(start)
   (first, whole) = (@by_curve(curve, start), @by_curve(curve, limit))

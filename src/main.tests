@@ -393,8 +393,8 @@ test "a short timer doubles, and doesn't leap to the maximum" with scenarios {
     route  records  failed  median  spread  before  after
     north       35      15  2.833s    0.32    3.0s   6.0s  extrapolated: longer than any recorded delay
 
-    Expected setup time: 12.090s before, 3.101s after
-    Dials that no route answers: 42.91% before, 0.96% after
+    Expected setup time: 12.741s before, 3.562s after
+    Dials that no route answers: 44.50% before, 3.71% after
 
     """
   expect_report("north,3.0s\n", records_of("north", cut_short, 15), expected)
@@ -411,8 +411,8 @@ test "a timer may grow to twice the longest from its route down" with scenarios 
     south       35      15  2.833s    0.32    3.0s   6.0s  extrapolated: longer than any recorded delay
     spare       50      30  0.944s    0.32    1.0s   2.0s  extrapolated: longer than any recorded delay
 
-    Expected setup time: 8.877s before, 3.498s after
-    Dials that no route answers: 22.65% before, 0.01% after
+    Expected setup time: 9.145s before, 3.650s after
+    Dials that no route answers: 23.57% before, 0.08% after
 
     """
   records = records_of("north", cut_short[..5], 35)
@@ -426,8 +426,8 @@ test "a minimum that more than doubles a timer is the bound instead" with scenar
     route  records  failed  median  spread  before  after
     north       35      15  2.833s    0.32    3.0s   8.0s  extrapolated: longer than any recorded delay
 
-    Expected setup time: 12.090s before, 2.990s after
-    Dials that no route answers: 42.91% before, 0.06% after
+    Expected setup time: 12.741s before, 3.504s after
+    Dials that no route answers: 44.50% before, 2.84% after
 
     """
   records = records_of("north", cut_short, 15)
@@ -440,8 +440,8 @@ test "delays in whole seconds are a poor fit, and follow the curve past the cuto
     route  records  failed  median  spread  before  after
     whole      200      80  2.900s    0.36    3.0s   6.0s  extrapolated: longer than any recorded delay; poor fit: tuned from its records
 
-    Expected setup time: 11.117s before, 3.301s after
-    Dials that no route answers: 40.00% before, 1.77% after
+    Expected setup time: 11.117s before, 3.365s after
+    Dials that no route answers: 40.00% before, 2.18% after
 
     """
   expect_report("whole,3.0s\n", records_of("whole", delays, 80), expected)
@@ -651,8 +651,8 @@ test "past its reach, a poor fit follows its curve and its later rejections" wit
     route  records  failed  rejected  median  spread  before  after
     split       82      20         7  2.003s    0.82    8.0s  16.0s  extrapolated: longer than any recorded delay; poor fit: tuned from its records
 
-    Expected setup time: 5.745s before, 4.905s after
-    Dials that no route answers: 12.40% before, 8.96% after
+    Expected setup time: 6.009s before, 5.299s after
+    Dials that no route answers: 13.21% before, 9.97% after
 
     """
   expect_report("split,8.0s\n", records, expected, "routes records --redial 20s")
@@ -749,9 +749,9 @@ test "with no change, a poor fit and a kept route have their usual remarks" with
     south       42       2  2.276s    0.71    5.0s   5.0s  poor fit: tuned from its records
     spare        4       1       -       -    3.0s   3.0s  kept: fewer than 30 records
 
-    Expected setup time: 2.167s before, 2.167s after
-    Dials that no route answers: 0.01% before, 0.01% after
-    No change: the best timers would save only 0.006s.
+    Expected setup time: 2.336s before, 2.336s after
+    Dials that no route answers: 0.05% before, 0.05% after
+    No change: the best timers would save only 0.009s.
 
     """
   records = records_of("north", north, 0)
@@ -811,7 +811,7 @@ test "a timer that's held back isn't called extrapolated" with scenarios {
 
     Expected setup time: 11.117s before, 11.117s after
     Dials that no route answers: 40.00% before, 40.00% after
-    No change: the best timers would save only 7.816s.
+    No change: the best timers would save only 7.751s.
 
     """
   expect_report(
@@ -889,4 +889,19 @@ test "a route with no failures doesn't have its timer raised for no gain" with s
   records = records_of("north", around(100, 2000.0, 0.3), 0)
     + records_of("south", around(90, 2000.0, 0.3), 10)
   expect_report("north,12s\nsouth,12s\n", records, expected)
+}
+
+test "a route that only fails by rejecting gets a short timer, under any maximum" with scenarios {
+  expected = """
+    route  records  failed  rejected  median  spread  before  after
+    north       30      10        10  2.449s    0.20   12.0s   4.7s
+
+    Expected setup time: 9.008s before, 8.655s after
+    Dials that no route answers: 36.51% before, 36.55% after
+
+    """
+  (quick, slow) = ("north,2s\n".repeat(10), "north,3s\n".repeat(10))
+  rejected = "north,rejected 0.3s\n".repeat(10)
+  expect_report("north,12s\n", quick + slow + rejected, expected)
+  expect_report("north,12s\n", rejected + slow + quick, expected, "routes records --max 4.7s")
 }

@@ -148,7 +148,8 @@ fn fitted_model(route: Route) -> Model {
   early = route.timeouts.filter(timeout => timeout.seconds() < cutoff)
   failures = route.failures + route.timeouts.size - early.size
   early_times = times.counted(early)
-  curve = fit.fit(route.delays, failures, route.timer.seconds(), early_times)
+  fitted_records = route.delays.count(delay => not fit.is_instant(delay)) + failures + early.size
+  curve = fit.fit(route.delays, failures, route.timer.seconds(), early_times).capped(fitted_records)
   rejections = Rejections.among(route.rejections, route.record_count())
   tally = Tally(route.delays, failures, cutoff, route.rejections, early_times)
   is_poor = tally.contradicts(curve, rejections.other_share())
