@@ -905,3 +905,31 @@ test "a route that only fails by rejecting gets a short timer, under any maximum
   expect_report("north,12s\n", quick + slow + rejected, expected)
   expect_report("north,12s\n", rejected + slow + quick, expected, "routes records --max 4.7s")
 }
+
+test "a small cluster of slow answers isn't cut off" with scenarios {
+  expected = """
+    route  records  failed  median  spread  before  after
+    north     1000      10  1.543s    0.36   10.0s   6.0s  poor fit: tuned from its records
+
+    Expected setup time: 1.860s before, 1.820s after
+    Dials that no route answers: 1.00% before, 1.00% after
+
+    """
+  records = records_of("north", around(970, 1500.0, 0.3) + List.filled(20, 6000), 10)
+  expect_report("north,10s\n", records, expected)
+}
+
+test "five slow answers can make a poor fit, and four can't" with scenarios {
+  expected = """
+    route  records  failed  median  spread  before  after
+    five       311       6  1.534s    0.35   10.0s   3.3s  poor fit: tuned from its records
+    four       310       6  1.528s    0.34   10.0s   3.3s
+
+    Expected setup time: 1.841s before, 1.706s after
+    Dials that no route answers: 0.04% before, 0.12% after
+
+    """
+  records = records_of("five", around(300, 1500.0, 0.3) + List.filled(5, 6000), 6)
+    + records_of("four", around(300, 1500.0, 0.3) + List.filled(4, 6000), 6)
+  expect_report("five,10s\nfour,10s\n", records, expected)
+}
