@@ -26,10 +26,17 @@ pub fn reach_ms(route: Route) -> Int {
 
 pub fn is_poor_fit(route: Route) -> Bool {
   (curve, records) = (curve_of(route), weighted(route))
-  for ms in 100..=reach_ms(route) by 100 {
-    gap = (recorded(records, ms).answered - fitted(route, curve, ms).answered).abs()
+  reach = reach_ms(route)
+  fitted_by_reach = fitted(route, curve, reach).answered
+  for ms in 100..=reach by 100 {
+    chance = fitted(route, curve, ms).answered
+    gap = (recorded(records, ms).answered - chance).abs()
     sure_gap = gap - 1e-12  // A tie with a limit doesn't exceed it, however it's rounded.
     if sure_gap > 0.05 and sure_gap > 1.5 / F64(records.size).sqrt() { return true }
+
+    later = records.filter(record => record.kind == :answer and ms < record.ms <= reach)
+    later_share = later.sum(record => record.weight) / F64(records.size)
+    if later.size >= 5 and later_share - 1e-12 > 5.0 * (fitted_by_reach - chance) { return true }
   }
 
   false

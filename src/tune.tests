@@ -517,3 +517,34 @@ test "no curve is forecast to answer every call, so a longer timer always costs 
     expect model.attempt(longer).wait - model.attempt(long).wait > least_wait
   }
 }
+
+// A route that fits well, but for up to 40 slow answers. They may be at the timer, or past it.
+fn route_with_slow_answers(edit rng: random.Rng) -> Route {
+  var route = route_with([100, 400, 1500][rng.below(3)] + rng.below(100), 60 + rng.below(100))
+  start = [5000 + rng.below(8000), 100 * route.timer.tenths][rng.below(2)]
+  (width, unit) = ([1, 300, 3000][rng.below(3)], [1, 100][rng.below(2)])
+  for _ in 0..=rng.below([8, 40][rng.below(2)]) {
+    route.delays.push(Delay { ms: (start + rng.below(width)).round_up(unit) })
+  }
+
+  route
+}
+
+test "a route with a few slow answers is judged as the plain version says" (seed: Int) {
+  var rng = random.new(seed)
+  var route = route_with_slow_answers(edit rng)
+  if rng.chance(0.5) { add_timed_failures(edit route, edit rng) }
+  expect_as_plain(route, 1)
+}
+
+test "no shorter timer drops far more recorded answers than it's forecast to" (seed: Int) {
+  var rng = random.new(seed)
+  route = route_with_slow_answers(edit rng)
+  model = model_of(route, settings)
+  longest = Timer { tenths: plain.cutoff_ms(route).ceil_div(100) }
+  for tenths in 1..route.timer.tenths {
+    dropped = route.delays.count(delay => 100 * tenths < delay.ms <= 100 * route.timer.tenths)
+    loss = model.attempt(longest).answered - model.attempt(Timer { tenths }).answered
+    expect dropped < 5 or F64(dropped) / F64(route.record_count()) <= 5.0 * loss + 1e-9
+  }
+}
