@@ -11,7 +11,7 @@
 5. No other timers that meet rules 1 to 3 and 9 set up calls faster, going by the forecasts that the report uses, unless it says `No change`.
 6. I'm only refused timers when none could meet rules 1 to 3.
 7. Dropping calls never counts as setting them up quickly.
-8. A row says `poor fit` exactly when its records contradict its curve, by the measure in README.md.
+8. A row says `poor fit` exactly when its records contradict its curve, by either measure in README.md.
 9. No timer more than doubles the longest current timer from its route down, unless my minimum forces it. This never gets me refused.
 10. A rejection never counts as an answer, never costs longer than it took, and never bends its route's curve.
 11. Each record is counted once, as its own kind, with exactly its time.
@@ -40,6 +40,7 @@
 - A route whose answers are all instant is tuned, but is forecast as a kept route is, and shows `-` for `median` and `spread`.
 - Every timeout is among the n records that cap a curve's share, even one of no length.
 - The spread is at least 0.5 divided by the square root of the number of answers in the curve, so equal delays can be fitted.
+- Both measures of a poor fit start at 0.1s, so instant answers never count toward the five later ones.
 - Up to its reach, a poorly fitted route repeats its records with no extra failure, in both forecasts. If they're all answered or rejected by then, no call is left for its curve. An answer or a rejection past its reach counts as a call that's still waiting there.
 - For the weights and the reach, an answer or a rejection waited for its recorded time, even if that's past the cutoff.
 - A row that's both extrapolated and a poor fit has the two remarks in that order, with `; ` between them.

@@ -15,8 +15,8 @@ test "a gap has to be more than both 0.05 and 1.5 over the root of the records" 
 test "the cutoff's own tenth is compared, and no later one" {
   curve = Fit { answer_share: 0.1, log_median: 1.0, spread: 0.5 }
   delays = List.filled(100, Delay { ms: 2950 })
-  expect Tally(delays, 0, 3.0).contradicts(curve)
-  expect not Tally(delays, 0, 2.95).contradicts(curve)
+  expect Tally(delays, 0, 3.0).has_wide_gap(curve, 1.0)
+  expect not Tally(delays, 0, 2.95).has_wide_gap(curve, 1.0)
 }
 
 test "a cutoff of years isn't compared a tenth at a time" {
@@ -30,4 +30,20 @@ test "the last tenth of the reach is compared, even if no answer is near it" {
     .contradicts(curve)
   expect not Tally(delays, 0, 9.0, [], [Time { delay: Delay { ms: 2999 }, count: 99.0 }])
     .contradicts(curve)
+}
+
+test "late answers count up to the reach, even between tenths, and no further" {
+  curve = Fit { answer_share: 0.001, log_median: 0.0, spread: 0.1 }
+  delays = List.filled(5, Delay { ms: 2950 })
+  expect Tally(delays, 995, 2.95).contradicts(curve)
+  expect not Tally(delays, 995, 2.949).contradicts(curve)
+}
+
+test "late answers have to be over five times as common as the curve says" {
+  // The curve has one call in a hundred answered between 2.9s and 3s, unless some are rejected.
+  curve = Fit { answer_share: 0.01, log_median: 2.95.ln(), spread: 0.001 }
+  (exact, over) = (List.filled(50, Delay { ms: 2950 }), List.filled(51, Delay { ms: 2950 }))
+  expect not Tally(exact, 950, 9.0).contradicts(curve)
+  expect Tally(over, 949, 9.0).contradicts(curve)
+  expect Tally(exact, 950, 9.0).contradicts(curve, 0.99)
 }
