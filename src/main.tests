@@ -933,3 +933,34 @@ test "five slow answers can make a poor fit, and four can't" with scenarios {
     + records_of("four", around(300, 1500.0, 0.3) + List.filled(4, 6000), 6)
   expect_report("five,10s\nfour,10s\n", records, expected)
 }
+
+test "one stray answer doesn't spoil the timer" with scenarios {
+  expected = """
+    route  records  failed  median  spread  before  after
+    north      161      80  2.950s    0.39    3.0s   6.0s
+
+    Expected setup time: 15.402s before, 4.301s after
+    Dials that no route answers: 50.31% before, 7.28% after
+
+    """
+  records = records_of("north", around(160, 3000.0, 0.4)[..80] + [8000], 80)
+  expect_report("north,3s\n", records, expected)
+}
+
+test "it takes three answers past the timer to move the cutoff, or all of them" with scenarios {
+  expected = """
+    route  records  failed  median  spread  before  after
+    two        112      55  2.929s    0.39    3.0s   6.0s
+    three      113      55  2.333s    0.37    3.0s   5.9s
+    all          3       1  4.249s    0.37    3.0s   5.9s  extrapolated: longer than any recorded delay
+
+    Expected setup time: 10.468s before, 4.168s after
+    Dials that no route answers: 27.26% before, 1.79% after
+
+    """
+  delays = around(110, 3000.0, 0.4)
+  records = records_of("two", delays[..55] + [7000, 8000], 55)
+    + records_of("three", delays[..55] + [7000, 8000, 9000], 55)
+    + records_of("all", [3500, 4000], 1)
+  expect_report("two,3s\nthree,3s\nall,3s\n", records, expected, "routes records --min-records 3")
+}
