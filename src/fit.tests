@@ -149,6 +149,18 @@ test "up to one answer in a hundred may be past the timer, and counts as a failu
   expect fit(in_time + late, 50, 3.0) == fit(in_time, 52, 3.0)
 }
 
+test "one or two answers past the timer are only failures, beside any that came in time" (
+  first: u16,
+  rest: List<u16>,
+  failures: u8,
+  lateness: (u32, u32?),
+) {
+  in_time = [Delay { ms: 101 + Int(first) % 2900 }] + rest.map(ms => Delay { ms: ms % 3001 })
+  var late: List<Delay> = [Delay { ms: 3001 + Int(lateness.0) }]
+  if lateness.1 is some(ms) { late.push(Delay { ms: 3001 + Int(ms) }) }
+  expect fit(in_time + late, failures, 3.0) == fit(in_time, failures + late.size, 3.0)
+}
+
 test "more answers past the timer than that move the cutoff, but only as far as they go" {
   delays = List.filled_by(198, at => Delay { ms: 1030 + 10 * at })
   strays = [Delay { ms: 20_000 }, Delay { ms: 9000 }]

@@ -12,7 +12,10 @@ data Record { kind: Kind, ms: Int, weight: F64 = 1.0 }
 
 pub fn cutoff_ms(route: Route) -> Int {
   others = route.delays.map(delay => delay.ms).filter(ms => ms > 100).sorted()
-  max(100 * route.timer.tenths, others[others.size - 1 - others.size / 100])
+  timer_ms = 100 * route.timer.tenths
+  longer = others.count(ms => ms > timer_ms)
+  moves = (longer >= 3 or longer == others.size) and 100 * longer > others.size
+  if moves { others[others.size - 1 - others.size / 100] } else { timer_ms }
 }
 
 pub fn reach_ms(route: Route) -> Int {
