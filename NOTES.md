@@ -35,7 +35,7 @@
 - A route that keeps its timer isn't fitted. The expected times take it to repeat its records and one more bare failure, so a route with no records counts as never answering.
 - On a route with no curve, every timeout is a bare failure, however short it was.
 - A route with enough records and no answers gets the same timer as the route below it, or the minimum if it's last.
-- A route's cutoff is its current timer. If over 1% of its delays are longer, it's the 99th percentile of its delays. The fit takes any answer after that time as a failure too, though the `failed` column doesn't.
+- A route's cutoff is its current timer. It's the 99th percentile of its delays if over 1% of them are longer, and those are at least three or all of them. The fit takes any answer after that time as a failure too, though the `failed` column doesn't.
 - Instant answers are left out of the curve and the cutoff. Everywhere else they count as records, answers and recorded delays.
 - A route whose answers are all instant is tuned, but is forecast as a kept route is, and shows `-` for `median` and `spread`.
 - Every timeout is among the n records that cap a curve's share, even one of no length.

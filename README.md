@@ -51,6 +51,8 @@ It exits with 1 if the timers that have to be kept are outside the limits or inc
 ## How it chooses
 Each route is taken to answer some share of its calls after a lognormal delay, independently of the other routes. Newton's method finds the likeliest fit, allowing for failures that were only answers too late for the current timer. `median` is the fitted median delay, and `spread` is the standard deviation of the delay's logarithm.
 
+The cutoff moves past the current timer only if over 1% of the curve's delays are longer, and those are at least three or all of them. It's then the 99th percentile of the curve's delays.
+
 An answer within 0.1s, such as a false ringback, is *instant*. The curve is fitted without those records, so `median` and `spread` describe the other answers. The route is taken to answer that share of its calls at their recorded delays, and the curve gives the rest.
 
 The curve is fitted without the rejections too. The route is taken to reject that share of its calls, and each costs its recorded time or the timer, whichever is shorter. A timeout at or past the cutoff is a bare failure. An *early* one, before the cutoff, says only that no answer had come by then, so the fit allows that it might have come at any later time, or never.
@@ -108,7 +110,7 @@ It isn't proved that the search's timers are the fastest, or that the setup time
 The proofs start from the parsed options and the files' text, and stop at the cells that are handed to the library that lines up the table. They rely on the claims of Stet's own libraries, including what counts as CSV, and suppose that memory doesn't run out.
 
 Only tested:
-- The fit: against known distributions and a plainly written likelihood, with and without early timeouts, for convergence over sweeps of inputs, that a few answers past the timer barely move it, and that instant answers only take their own share of the calls.
+- The fit: against known distributions and a plainly written likelihood, with and without early timeouts, for convergence over sweeps of inputs, that a few answers past the timer barely move it, that one or two of them don't move the cutoff unless they're all there are, and that instant answers only take their own share of the calls.
 - Which routes fit poorly, and what each route is forecast to do, against a plain version that hands on each timeout's weight and tries every tenth.
 - That a shorter timer never drops five or more recorded answers that are over five times the share it's forecast to drop, on routes with no early timeouts.
 - That no curve is forecast to answer every call.

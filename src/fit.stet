@@ -67,11 +67,16 @@ pub fn fit(delays: [Delay], failures: FailureCount, timer: F64, early: [Time] = 
 // How many of a route's longest delays are too few to say how its other calls were treated.
 pub fn max_strays(answers: Size) -> Size { answers / 100 }
 
+// Fewer delays than this past the timer are strays too, unless the curve has no others.
+const min_late_delays = 3
+
 // The seconds that the route's failures were held for. That's `timer`, unless too many delays are
 // longer to be strays, which shows that the records were made with a longer one.
 pub fn cutoff_of(delays: [Delay], timer: F64) -> F64 {
   late = delays.filter(delay => delay.seconds() > timer).sorted_by(delay => -delay.ms)
-  late.get(max_strays(delays.count(delay => not is_instant(delay))))?.seconds() else timer
+  in_curve = delays.count(delay => not is_instant(delay))
+  if late.size < min(min_late_delays, in_curve) { return timer }
+  late.get(max_strays(in_curve))?.seconds() else timer
 }
 
 // This has a name so that a claim can allow this one panic and no other.

@@ -166,14 +166,23 @@ test "more answers past the timer than that move the cutoff, but only as far as 
   strays = [Delay { ms: 20_000 }, Delay { ms: 9000 }]
   expect fit(strays + delays, 50, each(0.1, 2.0, 2.9)) == fit(delays, 52, 3.0)
 
-  // With 199 answers, only one can be a stray.
-  expect fit(strays + delays[1..], 50, 3.0) == fit(strays[1..] + delays[1..], 51, 9.0)
+  // With 300 answers, three can be strays, and with 299 only two.
+  (more, three) = (delays + delays[..99], strays[..] + [Delay { ms: 8000 }])
+  expect fit(three + more, 50, 3.0) == fit(more, 53, 3.0)
+  expect fit(three + more[1..], 50, 3.0) == fit(three[2..] + more[1..], 52, 8.0)
 }
 
 test "instant answers don't count toward the hundred that allow a stray" {
-  delays = List.filled_by(98, at => Delay { ms: 1030 + 10 * at }) + [Delay { ms: 9000 }]
+  late = List.filled(3, Delay { ms: 9000 })
+  delays = List.filled_by(96, at => Delay { ms: 1030 + 10 * at }) + late
   found = fit(List.filled(500, Delay { ms: 100 }) + delays, 50, 3.0)
   expect Fit { ..found, instant: Answers {} } == fit(delays, 50, 9.0)
+}
+
+test "one or two late answers move the cutoff if the curve has no others" {
+  instants = List.filled(each(0, 500), Delay { ms: 100 })
+  expect cutoff_of(instants + [Delay { ms: 4000 }], 3.0) == 4.0
+  expect cutoff_of(instants + [Delay { ms: 4000 }, Delay { ms: 3500 }], 3.0) == 4.0
 }
 
 // Draws the records of calls that are each given up on at a time from `give_up`, or else at the
