@@ -964,3 +964,18 @@ test "it takes three answers past the timer to move the cutoff, or all of them" 
     + records_of("all", [3500, 4000], 1)
   expect_report("two,3s\nthree,3s\nall,3s\n", records, expected, "routes records --min-records 3")
 }
+
+test "a timer doesn't rest on a handful of records that were made with a long one" with scenarios {
+  expected = """
+    route  records  failed  median  spread  before  after
+    north     1010     676  2.998s    0.40   12.0s  13.1s  extrapolated: longer than any recorded delay
+
+    Expected setup time: 3.271s before, 3.270s after
+    Dials that no route answers: 0.12% before, 0.11% after
+
+    """
+  records = records_of("north", around(1000, 3000.0, 0.4)[..324], 0)
+    + "north,timeout 2.5s\n".repeat(676)
+    + records_of("north", around(10, 3000.0, 0.4), 0)
+  expect_report("north,12s\n", records, expected)
+}
