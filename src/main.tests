@@ -1,6 +1,7 @@
 // These tests run the real main on a simulated machine.
 import random
 import server/scenarios { CommandResult, run_command, write_file }
+import ./quantiles { around }
 
 const example_routes: [u8] = embed "../examples/routes.csv"
 const example_records: [u8] = embed "../examples/records.csv"
@@ -860,19 +861,6 @@ test "the order of the records doesn't change the timer" with scenarios {
     write_file("routes", "route,timer\nnorth,12s\n")
     expect run_command("routes -", input: "route,delay\n{slow}{quick}{rejected}")
       == run_command("routes -", input: "route,delay\n{quick}{slow}{rejected}")
-  })
-}
-
-// The evenly spaced quantiles of a lognormal delay, to the nearest millisecond.
-fn around(count: Size, median_ms: F64, spread: F64) -> List<Int> {
-  List.filled_by(count, at => {
-    var z = 0.0
-    for power in -2..50 {
-      is_low = 0.5 * (-z / 2.0.sqrt()).erfc() < (F64(at) + 0.5) / F64(count)
-      z += 0.5.powi(power) * if is_low { 1.0 } else { -1.0 }
-    }
-
-    (median_ms * (spread * z).exp()).round().to_int() else panic("it's small")
   })
 }
 

@@ -35,7 +35,9 @@ pub fn is_poor_fit(route: Route) -> Bool {
     chance = fitted(route, curve, ms).answered
     gap = (recorded(records, ms).answered - chance).abs()
     sure_gap = gap - 1e-12  // A tie with a limit doesn't exceed it, however it's rounded.
-    if sure_gap > 0.05 and sure_gap > 1.5 / F64(records.size).sqrt() { return true }
+    if sure_gap > 0.05 and sure_gap > 1.5 / (F64(records.size) / weight_at(records, ms)).sqrt() {
+      return true
+    }
 
     later = records.filter(record => record.kind == :answer and ms < record.ms <= reach)
     later_share = later.sum(record => record.weight) / F64(records.size)
@@ -103,6 +105,14 @@ fn weighted(route: Route) -> List<Record> {
   }
 
   records
+}
+
+// An answer at `ms`, within the reach, weighs as much as the other records that waited that long
+// did then. Between them, they had all the weight that hadn't ended sooner.
+fn weight_at(records: [Record], ms: Int) -> F64 {
+  ended = records.filter(record => record.ms < ms)
+  if ended.size == records.size { return records[records.size - 1].weight }
+  (F64(records.size) - ended.sum(record => record.weight)) / F64(records.size - ended.size)
 }
 
 fn curve_of(route: Route) -> Fit {

@@ -2,6 +2,7 @@ import random
 import ./exhaustive
 import ./forecast { Attempt }
 import ./plain
+import ./quantiles { around }
 
 const settings = Settings {
   limits: Limits { min: Timer { tenths: 10 }, max: Timer { tenths: 300 } },
@@ -547,4 +548,34 @@ test "no shorter timer drops far more recorded answers than it's forecast to" (s
     loss = model.attempt(longest).answered - model.attempt(Timer { tenths }).answered
     expect dropped < 5 or F64(dropped) / F64(route.record_count()) <= 5.0 * loss + 1e-9
   }
+}
+
+// The records of calls that had these delays, where the first ones had a timer of `short_ms`.
+fn pooled_route(with_short: [Int], short_ms: Int, with_long: [Int]) -> Route {
+  Route {
+    name: "a",
+    timer: Timer { tenths: 200 },
+    delays: (with_short.filter(ms => ms <= short_ms) + with_long).map(ms => Delay { ms }),
+    timeouts: List.filled(with_short.count(ms => ms > short_ms), Delay { ms: short_ms }),
+  }
+}
+
+test "a right curve is kept, however few of its records had a long timer" (seed: Int) {
+  var rng = random.new(seed)
+  (median_ms, spread) = (2000.0 + 2000.0 * rng.float(), 0.2 + 0.3 * rng.float())
+  many = around(300 + rng.below(1500), median_ms, spread)
+  few = around(rng.below([15, 100][rng.below(2)]), median_ms, spread)
+  route = pooled_route(many, many[many.size / 4 + rng.below(many.size / 2)], few)
+  expect model_of(route, settings).basis is :fitted(_)
+}
+
+test "a route with a few records from a long timer is judged as the plain version says" (
+  seed: Int,
+) {
+  var rng = random.new(seed)
+  many = around(100 + rng.below(500), 3000.0, 0.4)
+  few = around(3 + rng.below(60), 2000.0 + 4000.0 * rng.float(), 0.1 + 0.5 * rng.float())
+  var route = pooled_route(many, (2000 + rng.below(2000)).round_up([1, 100][rng.below(2)]), few)
+  if rng.chance(0.3) { add_timed_failures(edit route, edit rng) }
+  expect_as_plain(route, 1)
 }
