@@ -31,7 +31,6 @@ The report's `failed` column counts the last three. If any record is a rejection
 - Only a route's bare failures need to have been made with one timer. They can't show a change of timer, so bare failures that span one can give a poor timer with no remark. With `timeout`, you can pool records from before and after a change.
 - Record a refusal that ends the call, such as busy, as an answer.
 - Rejections that come too late for a short timer are recorded as timeouts, so they're undercounted.
-- A few records made with a long timer, among many made with a short one, can cause `poor fit`.
 
 | Option | Default | Meaning |
 |-|-|-|
@@ -60,7 +59,7 @@ The curve is fitted without the rejections too. The route is taken to reject tha
 No curve is taken to answer every call. If it's fitted to n records, which leaves out instant answers and rejections, it answers at most n / (n + 1) of those calls, however long the timer. That holds in judging the fit, in both forecasts and in choosing timers. `median` and `spread` stay as fitted.
 
 A route is marked `poor fit` if either of these holds at some whole tenth up to its *reach*:
-- The weighted share of its records answered by then differs from the fitted chance by more than 0.05, and by more than 1.5 divided by the square root of its number of records.
+- The weighted share of its records answered by then differs from the fitted chance by more than 0.05, and by more than 1.5 divided by the square root of its number of records. That number is first divided by the weight that an answer at exactly that time would have.
 - At least five of its answers came later but within its reach, and their weighted share of its records is over five times the fitted chance of an answer in that span.
 
 It's then taken to repeat its weighted records up to its reach. Calls that are neither answered nor rejected by then go on as the fitted route's do, including its later rejections. Two clusters of delays can cause this remark, even if the slow one is small. So can delays that were rounded to whole seconds, which then give a rougher timer.
@@ -113,6 +112,7 @@ Only tested:
 - The fit: against known distributions and a plainly written likelihood, with and without early timeouts, for convergence over sweeps of inputs, that a few answers past the timer barely move it, that one or two of them don't move the cutoff unless they're all there are, and that instant answers only take their own share of the calls.
 - Which routes fit poorly, and what each route is forecast to do, against a plain version that hands on each timeout's weight and tries every tenth.
 - That a shorter timer never drops five or more recorded answers that are over five times the share it's forecast to drop, on routes with no early timeouts.
+- That records which follow one curve aren't called a poor fit, however few of them were made with a long timer.
 - That no curve is forecast to answer every call.
 - That the forecasts never count a rejection as an answer, or as longer than it took.
 - The expected setup times before and after, against simulated calls, and that dropping calls doesn't count as fast.

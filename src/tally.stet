@@ -19,11 +19,15 @@ const max_late_ratio = 5.0
 // answers and the rejections.
 pub data Progress { answered: F64 = 0.0, ended: Answers = Answers {} }
 
-// `answers` is how many records were answered by then, whatever they weigh.
-data Step { tenths: F64 = 0.0, within: Progress = Progress {}, answers: F64 = 0.0 }
+data Step {
+  tenths: F64 = 0.0,
+  within: Progress = Progress {},
+  answers: F64 = 0.0,  // how many records were answered by then, whatever they weigh
+  weight: F64 = 1.0,   // of an answer at exactly this time
+}
 
-// There's a step for each tenth that has an answer or a rejection, in order. `reach` is in
-// seconds.
+// There's a step for each tenth that has an answer, a rejection or a new weight, in order. `reach`
+// is in seconds.
 pub type Tally { steps: List<Step>, records: F64, pub readonly reach: F64 }
 
 // The number of answers, their weight, the weight that was answered or rejected, and how long that
@@ -48,6 +52,7 @@ pub fn Tally.new(
   weights = Weights(delays, failures, cutoff, rejections, early)
   records = F64(delays.size + failures + rejections.size) + times.total(early)
   var by_tenth = Map<Int, Sums>(), unended = records
+  for tenth in weights.rises() { by_tenth[tenth] = Sums {} }
   for (ends, is_answer) in [(delays, true), (rejections, false)] {
     for time in ends {
       if time.seconds() > weights.reach { continue }
@@ -71,7 +76,8 @@ pub fn Tally.new(
     sums.add(entry.value)
     ended = Answers { share: sums.ended / total, wait: sums.seconds / total }
     within = Progress { answered: sums.answered / total, ended }
-    steps.push(Step { tenths: F64(entry.key), within, answers: sums.answers })
+    weight = weights.at_tenth(entry.key)
+    steps.push(Step { tenths: F64(entry.key), within, answers: sums.answers, weight })
   }
 
   Tally { steps, records, reach: weights.reach }
@@ -110,18 +116,22 @@ fn Tally.has_late_cluster(self, curve: Fit, curve_share: F64) -> Bool {
 // Whether, at some whole tenth up to the reach, the curve is too far from the records.
 //
 // The reach may be years, so only the tenths where the gap can peak are tried. The curve only
-// rises, so those are a step's own, the one before it, and the last of all.
+// rises, and the rest only changes at a step. So those are a step's own, the one before it, and the
+// last of all.
 fn Tally.has_wide_gap(self, curve: Fit, curve_share: F64) -> Bool {
-  max_gap = max(0.05, 1.5 / @records.sqrt()) + rounding_error
-  @gap(curve, curve_share, (10.0 * @reach).floor()) > max_gap or @steps.any(step => {
-    @gap(curve, curve_share, step.tenths - 1.0) > max_gap
-      or @gap(curve, curve_share, step.tenths) > max_gap
+  @is_wide_gap(curve, curve_share, (10.0 * @reach).floor()) or @steps.any(step => {
+    @is_wide_gap(curve, curve_share, step.tenths - 1.0)
+      or @is_wide_gap(curve, curve_share, step.tenths)
   })
 }
 
 // No timer is shorter than a tenth, and the records say nothing past the reach, so there's no gap
 // at either.
-fn Tally.gap(self, curve: Fit, curve_share: F64, tenths: F64) -> F64 {
-  if tenths < 1.0 or tenths / 10.0 > @reach { return 0.0 }
-  (@step_at(tenths).within.answered - curve_share * curve.answer_chance(tenths / 10.0)).abs()
+fn Tally.is_wide_gap(self, curve: Fit, curve_share: F64, tenths: F64) -> Bool {
+  if tenths < 1.0 or tenths / 10.0 > @reach { return false }
+  step = @step_at(tenths)
+  gap = (step.within.answered - curve_share * curve.answer_chance(tenths / 10.0)).abs()
+
+  // Where each record stands for many calls, the share is that much less sure.
+  gap > max(0.05, 1.5 / (@records / step.weight).sqrt()) + rounding_error
 }

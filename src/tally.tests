@@ -47,3 +47,11 @@ test "late answers have to be over five times as common as the curve says" {
   expect Tally(over, 949, 9.0).contradicts(curve)
   expect Tally(exact, 950, 9.0).contradicts(curve, 0.99)
 }
+
+test "a timeout widens the limit from the next tenth on, and not at its own" {
+  // The gap is 0.16 at 3s. The limit is 0.15 until 96 of the 100 records time out, and then 0.75.
+  curve = Fit { answer_share: 0.32, log_median: 3.0.ln(), spread: 0.3 }
+  (ms, is_poor) = each((2999, false), (3000, true), (3099, true))
+  early = [Time { delay: Delay { ms }, count: 96.0 }]
+  expect Tally([], 4, 9.0, [], early).contradicts(curve) == is_poor
+}

@@ -56,6 +56,18 @@ pub fn Weights.new(
 // The weight of an answer or a rejection that took this long.
 pub fn Weights.of(self, time: Delay) -> F64 { @weights[outlasted(@handed_on, time)] }
 
+// The weight that an answer at exactly this many tenths would have.
+pub fn Weights.at_tenth(self, tenths: Int) -> F64 {
+  @weights[@handed_on.partition_point(timeout => timeout.delay.ms / 100 < tenths)]
+}
+
+// The tenths where that's more than at the one before.
+pub fn Weights.rises(self) -> List<Int> {
+  var tenths = @handed_on.map(timeout => timeout.delay.ms / 100 + 1)
+  tenths.dedup()
+  tenths
+}
+
 // The weight of the calls that are still waiting at the reach, if this many records show no answer
 // or rejection by then.
 pub fn Weights.of_waiting(self, records: F64) -> F64 {
