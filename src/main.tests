@@ -967,3 +967,24 @@ test "a timer doesn't rest on a handful of records that were made with a long on
     + records_of("north", around(10, 3000.0, 0.4), 0)
   expect_report("north,12s\n", records, expected)
 }
+
+test "a limit that rules out no chosen timer moves none, behind many quick routes" with scenarios {
+  (quick_routes, rejections, slow_ms, last_ms) = each((8, 5, 6000, 2000), (6, 1, 4000, 8000))
+  var routes_file = "route,timer\n", records = "route,delay\n"
+  for at in 0..quick_routes {
+    routes_file += "r{at},12s\n"
+    records += records_of("r{at}", List.filled(60, 1000) + List.filled(40, 300), 0)
+    records += timed("r{at}", "rejected", List.filled(rejections, 300))
+  }
+
+  records += records_of("slow", List.filled(15, 2000) + List.filled(15, slow_ms), 30)
+  records += records_of("last", List.filled(15, 1000) + List.filled(15, last_ms), 30)
+  with_example(() => {
+    write_file("routes", routes_file + "slow,12s\nlast,12s\n")
+    write_file("records", records)
+    usual = run_command("routes records")
+    timers = usual.stdout.lines()[1..quick_routes + 3].map(row => "{row.words().list()[7]}")
+    expect run_command("routes records --max {timers[0]}") == usual
+    expect run_command("routes records --min {timers[timers.size - 1]}") == usual
+  })
+}
