@@ -579,3 +579,64 @@ test "a route with a few records from a long timer is judged as the plain versio
   if rng.chance(0.3) { add_timed_failures(edit route, edit rng) }
   expect_as_plain(route, 1)
 }
+
+// A poor fit whose calls are all answered or rejected within 1s, so a longer timer costs it
+// nothing.
+fn quick_route(rejections: Size) -> Route {
+  Route {
+    name: "a",
+    timer: Timer { tenths: 120 },
+    delays: List.filled(60, Delay { ms: 1000 }) + List.filled(40, Delay { ms: 300 }),
+    rejections: List.filled(rejections, Delay { ms: 300 }),
+  }
+}
+
+// A route whose counts and times are so round that its timers often tie.
+fn round_route(edit rng: random.Rng) -> Route {
+  var route = Route { name: "a", timer: Timer { tenths: 80 }, failures: 60 * rng.below(2) }
+  for _ in 0..=rng.below(3) {
+    route.delays += List.filled(60 * (1 + rng.below(3)), Delay { ms: 1000 * (1 + rng.below(7)) })
+  }
+
+  route.rejections = List.filled(60 * rng.below(2), Delay { ms: 500 * rng.below(3) })
+  route
+}
+
+// A route that fits well enough, and fails half its calls.
+fn unreliable_route(edit rng: random.Rng) -> Route {
+  median_ms = 1000.0 + 4000.0 * rng.float()
+  delays = around(30, median_ms, 0.2 + 0.6 * rng.float()).map(ms => Delay { ms })
+  Route { name: "a", timer: Timer { tenths: 120 }, delays, failures: 30 }
+}
+
+test "limits that rule out none of the chosen timers move none, on any network" (seed: Int) {
+  var rng = random.new(seed)
+  for _ in 0..10 {
+    backups = match rng.below(4) {
+      0 => any_network(edit rng)
+      1 => List.filled_by(1 + rng.below(3), _ => round_route(edit rng))
+      else => List.filled_by(1 + rng.below(3), _ => unreliable_route(edit rng))
+    }
+
+    // Each of these leaves few calls for the next, until a backup's gains are as small as rounding.
+    quick = List.filled_by([0, 5, 6, 7, 8][rng.below(5)], _ => quick_route(1 + rng.below(3)))
+    (low, high) = ([1, 10][rng.below(2)], [10, 40, 300, 90_000_000_000][rng.below(4)])
+    expect_unmoved_by_limits(quick + backups, Settings {
+      limits: Limits { min: Timer { tenths: low }, max: Timer { tenths: high } },
+      min_records: 0,
+      redial: Delay { ms: [0, 1000, 10_000, 3_600_000, Int.max_value()][rng.below(5)] },
+    })
+  }
+}
+
+fn expect_unmoved_by_limits(routes: [Route], chosen: Settings) {
+  timers = tune(routes, chosen).timers
+  (shortest, longest) = (timers[timers.size - 1], timers[0])
+  for limits in [
+    Limits { ..chosen.limits, max: longest },
+    Limits { ..chosen.limits, min: shortest },
+    Limits { min: shortest, max: longest },
+  ] {
+    expect tune(routes, Settings { ..chosen, limits }).timers == timers
+  }
+}
