@@ -19,6 +19,7 @@
 13. A report that says `No change` changes no timer.
 14. The same records in any order give the same report.
 15. No curve is forecast to answer every call.
+16. Setting `--max` to the longest chosen timer, or `--min` to the shortest, moves no timer.
 
 ## Other rules
 - Current timers, `--min` and `--max` have to be whole tenths above zero too. Others are rejected, and not rounded.
@@ -44,7 +45,7 @@
 - Up to its reach, a poorly fitted route repeats its records with no extra failure, in both forecasts. If they're all answered or rejected by then, no call is left for its curve. An answer or a rejection past its reach counts as a call that's still waiting there.
 - For the weights and the reach, an answer or a rejection waited for its recorded time, even if that's past the cutoff.
 - A row that's both extrapolated and a poor fit has the two remarks in that order, with `; ` between them.
-- Of equally good timers for a route, the shortest is chosen. They're judged by the calls that reach that route, however few those are.
+- Of equally good timers for a route, the shortest is chosen. They're judged by the calls that reach that route, however few those are. So that rounding can't settle a tie, the search takes each failover to save a nanosecond, which the report leaves out.
 - A timer is marked `extrapolated` only if it has grown, and is longer than at least 99% of the delays recorded for its route.
 - If no route is expected to answer, the setup time is printed as `unknown`.
 - The new timers can be slower than current ones that break the limits or the order, and the report then says so.

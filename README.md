@@ -70,6 +70,8 @@ An attempt that's neither answered nor rejected costs its whole timer. A caller 
 
 In one run, a route's timer may be at most twice the longest current timer among that route and those below it, or `--min` if that's longer. The search chooses the fastest timers within those bounds. So a timer that's far too short takes several rounds to grow, each with fresh records.
 
+The same records in any order give the same report. A tighter `--min` or `--max` that allows the chosen timers moves none of them.
+
 Thirty million records of 10,000 routes take 3 to 4 seconds and 750 MB. With rejections and timeouts they take about twice as long and 850 MB, or three times if callers give up at all sorts of times.
 
 ## What's proved, and what's tested
@@ -118,6 +120,7 @@ Only tested:
 - The expected setup times before and after, against simulated calls, and that dropping calls doesn't count as fast.
 - That no timers within the rules and the bound on growth are faster than those that the search chose, by the report's forecasts, to one part in a billion, and that no timer could be shortened without losing answers. Both are checked by trying all timers on small networks.
 - That the same records in any order go on to give the same timers and the same report.
+- That setting `--max` to the longest chosen timer, or `--min` to the shortest, moves no timer.
 - That a saving under `--min-gain` is held back whenever the current timers are allowed, and that rounding doesn't hold back one of exactly `--min-gain`.
 - Parsing the options, their defaults, opening the files, that the command refuses nothing else, the exit codes, and the messages with their line numbers and route names.
 - The table's other headings and its layout, its `median` and `spread`, the words after `extrapolated`, and the figures and other words in the lines below it.

@@ -71,15 +71,6 @@ pub fn Model.attempt(self, timer: Timer) -> Attempt {
   }
 }
 
-// Whether a curve alone forecasts the timer's last tenth.
-pub fn Model.follows_curve(self, timer: Timer) -> Bool {
-  match @basis {
-    :fitted(_) => true
-    :poorly_fitted(_, tally) => F64(timer.tenths - 1) / 10.0 >= tally.reach
-    :recorded(_, _) | :instant(_) => false
-  }
-}
-
 fn Model.by_curve(self, curve: Fit, limit: F64) -> Attempt {
   others = Attempt { answered: curve.answer_chance(limit), wait: curve.mean_wait(limit) }
   @with_rejections(others, limit)

@@ -2,10 +2,18 @@
 //
 // The search is over whole tenths from the start. Rounding and reordering the best unconstrained
 // timers afterward would be simpler, but wouldn't give the best of those that are allowed.
+//
+// A limit that allows the chosen timers mustn't move them, even in a near tie. So every set of
+// timers has its own place in one order, rounding and all: first by its `break_even` price, and
+// then by each route's cost at that price and its timer, from the top down. The search finds the
+// very first in that order. A tolerance in any comparison would make it matter which others were
+// tried.
 import ./forecast { Attempt, Model }
 import ./timer { Limits, Timer, follows_rules }
 
-const rounding_error = 1e-12
+// Counts of records can tie exactly, and rounding mustn't then favor the longer timer. Shorter ones
+// fail over more often, so each failover is taken to save this many seconds.
+const failover_credit = 1e-9
 
 // No route gets a longer timer than its item in `bounds`.
 pub fn best_timers(
@@ -33,40 +41,33 @@ pub fn best_timers(
   unbounded = timer.longest_timers(kept, limits)
   longest =
     List.filled_by(kept.size, at => Timer { tenths: min(unbounded[at].tenths, bounds[at].tenths) })
-  var best = cheapest_dial(models, kept, bounds, limits, redial)
-  if setup(models, longest, redial) < setup(models, best, redial) { best = longest }
-
-  // An unanswered dial costs the pause and then a whole new setup, which depends on the timers
-  // too. So this prices it by the best timers so far, and chooses again until nothing is gained,
-  // which only happens at the minimum (Dinkelbach's method).
-  var best_setup = setup(models, best, redial)
-  if best_setup == F64.infinity() { return best }
+  hasty = cheapest_dial(models, kept, bounds, limits, redial, 0.0)
+  var price = min(break_even(models, hasty, redial), break_even(models, longest, redial))
+  if price == F64.infinity() { return hasty }
 
   // A poor fit may hold one wild delay. If the timers so far are very slow, their price would send
   // the search all the way out to it, a tenth at a time. So lower prices are tried first.
   if models.any(model => model.basis is :poorly_fitted(_, _)) {
     for power in 2..16 {
       guess = 10.0.powi(power)
-      if best_setup <= guess { break }
-      next = cheapest_dial(models, kept, bounds, limits, redial + guess)
-      next_setup = setup(models, next, redial)
-      if next_setup < best_setup { (best, best_setup) = (next, next_setup) }
+      if price <= guess { break }
+      next = cheapest_dial(models, kept, bounds, limits, redial, guess)
+      price = min(price, break_even(models, next, redial))
     }
   }
 
+  // An answer saves a whole new setup, which depends on the timers too. So this prices it just
+  // under the best so far, and chooses again until no timers break even (Dinkelbach's method).
   loop {
-    decreases rank(best_setup)
+    decreases rank(price)
 
-    penalty = redial + best_setup
-    next = cheapest_dial(models, kept, bounds, limits, penalty)
-    next_setup = setup(models, next, redial)
-    if not (next_setup < best_setup) {
-      // A tie goes to the newer timers, which are also the best for routes that calls rarely reach.
-      // They were chosen by costs that include the penalty, so their rounding grows with it.
-      return if next_setup <= best_setup + penalty * rounding_error { next } else { best }
+    next = cheapest_dial(models, kept, bounds, limits, redial, price.nextafter(0.0))
+    next_price = break_even(models, next, redial)
+    if not (next_price < price) {
+      return cheapest_dial(models, kept, bounds, limits, redial, price)
     }
 
-    (best, best_setup) = (next, next_setup)
+    price = next_price
   }
 }
 
@@ -80,7 +81,7 @@ spec fn leave_room(bounds: [Timer], kept: [Timer?], limits: Limits) -> Bool {
   }
 }
 
-pub fn are_within(timers: [Timer], bounds: [Timer]) -> Bool {
+spec fn are_within(timers: [Timer], bounds: [Timer]) -> Bool {
   timers.size == bounds.size and every at, timer in timers { timer.tenths <= bounds[at].tenths }
 }
 
@@ -90,15 +91,29 @@ spec fn rank(value: F64) -> Int {
   if bits < 1 << 63 { (1 << 63) + bits } else { (1 << 64) - bits }
 }
 
-fn setup(models: [Model], timers: [Timer], redial: F64) -> F64 {
-  forecast.forecast(models, timers, redial).setup
+// The least price of an answer at which a dial with these timers costs nothing, or infinity. That's
+// their setup time, but rounded just as `cheapest_dial` rounds its costs.
+fn break_even(models: [Model], timers: [Timer], redial: F64) -> F64 {
+  attempts = List.filled_by(models.size, at => models[at].attempt(timers[at]))
+
+  // The floats from zero up are in the order of their bits.
+  bits = Int(F64.infinity().bits()).partition_point(tried => {
+    var cost = redial
+    for attempt in reverse attempts {
+      cost = attempt.wait + onward_cost(attempt, F64.from_bits(u64(tried)), cost)
+    }
+
+    cost > 0.0
+  })
+
+  F64.from_bits(u64(bits))
 }
 
 // A timer for one route, and the mean seconds that a call costs from when it reaches that route,
 // if the routes below have the best timers that are no longer than this one.
 //
-// The cost credits the penalty to each answer, rather than charging it to each dial that gets none.
-// That ranks timers the same, but where answers are very rare the penalty is huge, and charging it
+// The cost credits the price to each answer, rather than charging it to each dial that gets none.
+// That ranks timers the same, but where answers are very rare the price is huge, and charging it
 // in full would round the waits away.
 data Choice { timer: Timer, cost: F64 }
 
@@ -135,13 +150,14 @@ spec fn shortest_allowed(kept: [Timer?], limits: Limits, at: Int) -> Timer {
 }
 
 // Returns the timers that minimise the mean cost of one dial, where a dial that no route answers
-// costs `penalty` seconds more.
+// costs `redial` seconds more, and an answer earns `price` seconds.
 fn cheapest_dial(
   models: [Model],
   kept: [Timer?],
   bounds: [Timer],
   limits: Limits,
-  penalty: F64,
+  redial: F64,
+  price: F64,
 ) -> List<Timer> {
   require models.size == kept.size
   proved require can_be_kept(kept, limits) and leave_room(bounds, kept, limits)
@@ -149,7 +165,7 @@ fn cheapest_dial(
   claim follows_rules(result, kept, limits) and are_within(result, bounds)
 
   var choices = List.filled(kept.size, List<Choice>())
-  var below: List<Choice> = [Choice { timer: limits.min, cost: 0.0 }]
+  var below: List<Choice> = [Choice { timer: limits.min, cost: redial }]
   for at in reverse 0..kept.size {
     invariant every done in at..kept.size {
       are_allowed(choices[done], kept[done], Limits { ..limits, max: bounds[done] })
@@ -161,8 +177,7 @@ fn cheapest_dial(
 
     invariant starts_with_shortest(below, shortest_allowed(kept, limits, at))
 
-    below =
-      route_choices(models[at], kept[at], Limits { ..limits, max: bounds[at] }, penalty, below)
+    below = route_choices(models[at], kept[at], Limits { ..limits, max: bounds[at] }, price, below)
     choices[at] = below
   }
 
@@ -185,7 +200,7 @@ fn route_choices(
   model: Model,
   kept: Timer?,
   limits: Limits,
-  penalty: F64,
+  price: F64,
   below: [Choice],
 ) -> List<Choice> {
   require not below.is_empty() and limits.allows(kept else below[0].timer)
@@ -196,26 +211,20 @@ fn route_choices(
 
   shortest = kept else below[0].timer
   longest = kept else limits.max
-  least_onward_cost = onward_cost(model.attempt(longest), penalty, below[below.size - 1])
+  least_onward_cost = onward_cost(model.attempt(longest), price, below[below.size - 1].cost)
 
   var choices = List<Choice>(), least_cost = F64.infinity()
   for tenths in shortest.tenths..=longest.tenths {
     candidate = Timer { tenths }
     attempt = model.attempt(candidate)
-    cost = attempt.wait + onward_cost(attempt, penalty, cheapest_within(below, candidate))
-
-    // Counts of records can tie exactly, and rounding mustn't then favor the longer timer.
-    margin = if model.follows_curve(candidate) { 0.0 } else { attempt.wait * rounding_error }
-    if choices.is_empty() or cost < least_cost - margin {
+    cost = attempt.wait + onward_cost(attempt, price, cheapest_within(below, candidate).cost)
+    if choices.is_empty() or cost < least_cost {
       choices.push(Choice { timer: candidate, cost })
       least_cost = cost
     }
 
     // The wait only grows, so no longer timer can be cheaper. This keeps a huge maximum quick.
-    //
-    // It stops growing once each call is answered or rejected, and a cost within the margin would
-    // then never end the search.
-    if attempt.wait + least_onward_cost >= least_cost - margin { break }
+    if attempt.wait + least_onward_cost >= least_cost { break }
   }
 
   choices
@@ -223,8 +232,8 @@ fn route_choices(
 
 // The part of a choice's cost that comes after its wait: an answer's credit, or else the next
 // route.
-fn onward_cost(attempt: Attempt, penalty: F64, next: Choice) -> F64 {
-  (1.0 - attempt.answered) * next.cost - attempt.answered * penalty
+fn onward_cost(attempt: Attempt, price: F64, next_cost: F64) -> F64 {
+  (1.0 - attempt.answered) * (next_cost - failover_credit) - attempt.answered * price
 }
 
 fn cheapest_within(choices: [Choice], ceiling: Timer) -> Choice {

@@ -96,7 +96,7 @@ test "no allowed timers are faster, where almost no call is answered in time" {
 
 test "of two timers that set up calls equally fast, the shorter is chosen" {
   models = [Model.recorded([Delay { ms: 500 }, Delay { ms: 1500 }], 1)]
-  expect setup(models, [Timer { tenths: each(5, 15) }], 0.25) == 2.75
+  expect forecast.forecast(models, [Timer { tenths: each(5, 15) }], 0.25).setup == 2.75
   expect without_bounds(models, [none], between(1, 30), 0.25) == [Timer { tenths: 5 }]
   expect without_bounds(models, [none], between(1, 30), 0.26) == [Timer { tenths: 15 }]
 }

@@ -3,7 +3,7 @@ import ./delay { Delay }
 import ./fit
 import ./forecast { Forecast, Model }
 import ./rejections { Rejections }
-import ./routes { Route, all_records, has_rejections }
+import ./routes { Route, all_records }
 import ./search
 import ./tally { Tally }
 import ./timer { Limits, Timer, follows_rules }
@@ -73,19 +73,7 @@ pub fn tune(routes: [Route], settings: Settings) -> Tuning {
   redial = settings.redial.seconds()
   current = routes.map(route => route.timer)
   bounds = timer.growth_bounds(current, settings.limits)
-
-  // A bound that isn't reached still shifts the rounding that settles near ties, which can move a
-  // timer by seconds. So the bounds only come in if the best timers without them break one.
-  //
-  // That first try is too slow with rejections. Calls then go on to the next route without waiting
-  // for the timer, so little stops a search from running far toward a huge maximum.
-  no_bounds = List.filled(routes.size, settings.limits.max)
-  first_bounds = if has_rejections(routes) { bounds } else { no_bounds }
-  var timers = search.best_timers(models, kept, first_bounds, settings.limits, redial)
-  if not search.are_within(timers, bounds) {
-    timers = search.best_timers(models, kept, bounds, settings.limits, redial)
-  }
-
+  timers = search.best_timers(models, kept, bounds, settings.limits, redial)
   before = forecast.forecast(models, current, redial)
   after = forecast.forecast(models, timers, redial)
   Tuning { models, timers, before, after }

@@ -277,7 +277,6 @@ fn expect_as_plain(route: Route, min_records: Int) {
   }
 }
 
-// With no failures, a longer timer always gains a little, until the gain is lost in rounding.
 test "bounds that aren't reached don't move a timer" {
   route = route_with(each(100..160), each(150, 160, 170, 180))
   routes = [Route { ..route, failures: 0 }]
@@ -414,8 +413,8 @@ test "the promised times are the true ones, for rejecting routes whose timers we
   expect after < before
 }
 
-// The first route's wait stops growing once every call is answered or rejected. The second gains
-// a little from any longer timer, until that's too little for the first to count.
+// The first route's wait stops growing once every call is answered or rejected, so only the second
+// can end its search.
 test "a poor fit whose calls all end isn't searched out to a huge timer" {
   huge = Timer { tenths: 90_000_000_000 }
   rejecting = Route {
@@ -459,6 +458,22 @@ test "of two equally fast timers, the shorter is chosen for a route that answers
   tuning = tune([route], Settings { ..settings, redial: Delay { ms: 1000 } })
   expect (tuning.before.setup - tuning.after.setup).abs() < 1e-12
   expect tuning.timers == [Timer { tenths: 10 }]
+}
+
+test "of two equally fast timers, the shorter is chosen above a backup that answers every call" {
+  // The slow calls take 0.5s more, and so does the backup.
+  (quick, slow) = (each(100, 170, 1000), each(70..90))
+  first = Route {
+    name: "a",
+    timer: Timer { tenths: 15 },
+    delays: List.filled(quick, Delay { ms: 1000 }) + List.filled(slow, Delay { ms: 1500 }),
+  }
+
+  delays = List.filled(50, Delay { ms: 200 }) + List.filled(50, Delay { ms: 800 })
+  redial = Delay { ms: each(0, 10_000, 999_999_000) }
+  tuning = tune([first, Route { ..first, delays }], Settings { ..settings, redial })
+  expect (tuning.before.setup - tuning.after.setup).abs() < 1e-12
+  expect tuning.timers == [Timer { tenths: 10 }, Timer { tenths: 10 }]
 }
 
 test "with rejections, a maximum past the bound on growth isn't searched" {
