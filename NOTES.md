@@ -1,7 +1,7 @@
 # Notes
 
 ## Open questions
-- Should `--min-gain` ever keep current timers that are outside the limits or increase down the order? For now it doesn't, however small the saving, since rules 1 and 2 have to hold. The report is then the one without the option.
+None.
 
 ## Rules that must always hold
 1. Every timer I'm given is a whole number of tenths of a second, within my minimum and maximum.
@@ -49,5 +49,6 @@
 - A timer is marked `extrapolated` only if it has grown, and is longer than at least 99% of the delays recorded for its route.
 - If no route is expected to answer, the setup time is printed as `unknown`.
 - The new timers can be slower than current ones that break the limits or the order, and the report then says so.
+- `--min-gain` never keeps current timers that break the limits or the order. The report is then the one without the option.
 - A saving that falls short of `--min-gain` by under a trillionth of the setup time before counts as reaching it, since that's only rounding. Best timers that are the current ones always save exactly nothing.
 - The saving that's printed is rounded, so it can read the same as `--min-gain`. It's never negative.

@@ -31,6 +31,7 @@ The report's `failed` column counts the last three. If any record is a rejection
 - Only a route's bare failures need to have been made with one timer. They can't show a change of timer, so bare failures that span one can give a poor timer with no remark. With `timeout`, you can pool records from before and after a change.
 - Record a refusal that ends the call, such as busy, as an answer.
 - Rejections that come too late for a short timer are recorded as timeouts, so they're undercounted.
+- A route that's marked `never answered` has its timer cut. Its timer may just have been too short, and only records made with a longer one can show that.
 
 | Option | Default | Meaning |
 |-|-|-|
@@ -72,7 +73,7 @@ In one run, a route's timer may be at most twice the longest current timer among
 
 The same records in any order give the same report. A tighter `--min` or `--max` that allows the chosen timers moves none of them.
 
-Thirty million records of 10,000 routes take 3 to 4 seconds and 750 MB. With rejections and timeouts they take about twice as long and 850 MB, or three times if callers give up at all sorts of times.
+Thirty million records of 10,000 routes take about 4 seconds and 750 MB. With rejections and timeouts they take about twice as long and 850 MB, or three times if callers give up at all sorts of times.
 
 ## What's proved, and what's tested
 Proved about delays and timers:
@@ -112,7 +113,7 @@ The proofs start from the parsed options and the files' text, and stop at the ce
 
 Only tested:
 - The fit: against known distributions and a plainly written likelihood, with and without early timeouts, for convergence over sweeps of inputs, that a few answers past the timer barely move it, that one or two of them don't move the cutoff unless they're all there are, and that instant answers only take their own share of the calls.
-- Which routes fit poorly, and what each route is forecast to do, against a plain version that hands on each timeout's weight and tries every tenth.
+- Which routes fit poorly, by either measure, and what each route is forecast to do, against a plain version that hands on each timeout's weight and tries every tenth.
 - That a shorter timer never drops five or more recorded answers that are over five times the share it's forecast to drop, on routes with no early timeouts.
 - That records which follow one curve aren't called a poor fit, however few of them were made with a long timer.
 - That no curve is forecast to answer every call.
