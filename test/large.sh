@@ -25,11 +25,48 @@ awk 'BEGIN {
     print "loop," (i % 10 ? "failed" : i % 101 "ms")
     print "split," (i % 3 ? 1200 : 6700) + i % 601 "ms"
   }
-}' | "$PROGRAM" routes.csv - --min 2s --max 15s > report.txt
+}' | tee records.csv | "$PROGRAM" routes.csv - --min 2s --max 15s > report.txt
+
+# Among so many routes, chance can give one five late answers where its curve expects under one.
+# This lists those, from a fit of its own that matches the moments of a lognormal cut off at 20s.
+awk -F, '
+  function density(z) { return exp(-z * z / 2) / sqrt(6.283185307179586) }
+  function below(z,  sum, term, k) {
+    for (term = z; sum + term != sum; term *= z * z / (2 * ++k + 1)) sum += term
+    return 0.5 + density(z) * sum
+  }
+  /^r[0-9]+,[0-9]/ {
+    answers[$1]++
+    logs[$1] += log($2 + 0)
+    squares[$1] += log($2 + 0) ^ 2
+    in_tenth[$1, int((1000 * $2 + 99.5) / 100)]++
+  }
+  END {
+    for (route in answers) {
+      center = mean = logs[route] / answers[route]
+      spread = deviation = sqrt(squares[route] / answers[route] - mean ^ 2)
+      for (round = 0; round < 50; round++) {
+        z = (log(20) - center) / spread
+        hazard = density(z) / below(z)
+        spread = deviation / sqrt(1 - z * hazard - hazard ^ 2)
+        center = mean + spread * hazard
+      }
+      later = 0
+      for (tenth = 199; tenth >= 1; tenth--) {
+        later += in_tenth[route, tenth + 1]
+        expected = answers[route] * (1 - below((log(tenth / 10) - center) / spread) / below(z))
+        if (later >= 5 && later > 5 * expected) { print route; break }
+      }
+    }
+  }
+' records.csv > clustered.txt
 
 awk '
   function check(holds, rule) { if (!holds) { print rule ": " $0; wrong = 1 } }
-  BEGIN { above = 15 }
+  BEGIN {
+    above = 15
+    while ((getline route < "clustered.txt") > 0) clustered[route] = 1
+  }
   /^(r[0-9]+|loop|split|sparse) / {
     check($7 ~ /^[0-9]+\.[0-9]s$/, "not whole tenths")
     check(2 <= $7 + 0 && $7 + 0 <= above, "out of range or order")
@@ -39,7 +76,7 @@ awk '
   /^r[0-9]+ / {
     ratio = $4 / (2 + substr($1, 2) % 5)
     check($2 == 5000 && 0.95 < ratio && ratio < 1.05, "wrong count or median")
-    check($0 !~ /poor fit/, "a good fit is called poor")
+    check(($0 ~ /poor fit/) == ($1 in clustered), "the fit is misjudged")
   }
   /^loop / { check($4 == "-" && NF == 7, "fitted or remarked on") }
   /^split / { check($0 ~ /poor fit: tuned from its records$/, "not a poor fit") }
