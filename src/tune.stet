@@ -103,6 +103,7 @@ pub proof fn order_leaves_the_model(route: Route, other: Route, settings: Settin
     if model_of(other, settings) returns second { identical(first, second) }
   }
 
+  // Both routes sort to the same three lists, and the model is made from those.
   times.sorting_forgets_the_order(route.delays, other.delays)
   times.sorting_forgets_the_order(route.rejections, other.rejections)
   times.sorting_forgets_the_order(route.timeouts, other.timeouts)
