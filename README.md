@@ -63,7 +63,7 @@ A route is marked `poor fit` if either of these holds at some whole tenth up to 
 - The weighted share of its records answered by then differs from the fitted chance by more than 0.05, and by more than 1.5 divided by the square root of its number of records. That number is first divided by the weight that an answer at exactly that time would have.
 - At least five of its answers came later but within its reach, and their weighted share of its records is over five times the fitted chance of an answer in that span.
 
-It's then taken to repeat its weighted records up to its reach. Calls that are neither answered nor rejected by then go on as the fitted route's do, including its later rejections. Two clusters of delays can cause this remark, even if the slow one is small. So can delays that were rounded to whole seconds, which then give a rougher timer.
+It's then taken to repeat its weighted records up to its reach. Calls that are neither answered nor rejected by then go on as the fitted route's do, including its later rejections. Two clusters of delays can cause this remark, even if the slow one is small. So can delays that were rounded to whole seconds, which then give a rougher timer, and now and then so can chance.
 
 The reach is the shortest early timeout that fewer than three records outlasted by over 0.1s, or the cutoff if there's none. Each record's weight starts at 1. From the shortest up, each early timeout before the reach hands its whole weight, in equal parts, to the records that waited longer.
 
@@ -115,7 +115,7 @@ Only tested:
 - The fit: against known distributions and a plainly written likelihood, with and without early timeouts, for convergence over sweeps of inputs, that a few answers past the timer barely move it, that one or two of them don't move the cutoff unless they're all there are, and that instant answers only take their own share of the calls.
 - Which routes fit poorly, by either measure, and what each route is forecast to do, against a plain version that hands on each timeout's weight and tries every tenth.
 - That a shorter timer never drops five or more recorded answers that are over five times the share it's forecast to drop, on routes with no early timeouts.
-- That records which follow one curve aren't called a poor fit, however few of them were made with a long timer.
+- That the evenly spaced quantiles of one curve aren't called a poor fit, however few of them were made with a long timer.
 - That no curve is forecast to answer every call.
 - That the forecasts never count a rejection as an answer, or as longer than it took.
 - The expected setup times before and after, against simulated calls, and that dropping calls doesn't count as fast.
