@@ -1,4 +1,5 @@
-// These tests run the real main on a simulated machine.
+// These tests run the real main on a simulated machine. They're grouped by rule, and a helper that
+// several groups use is at the top.
 import random
 import server/scenarios { CommandResult, run_command, write_file }
 import ./quantiles { around }
@@ -17,6 +18,33 @@ fn with_example(scene: fn()) {
 fn refusal(exit_code: u8, message: Str) -> CommandResult {
   CommandResult { exit_code, stderr: "failover-tuner: {message}\n" }
 }
+
+fn records_of(route: Str, delays: [Int], failures: Size) -> Text {
+  delays.map(ms => "{route},{ms}ms\n").join("") + "{route},failed\n".repeat(failures)
+}
+
+// `word` is rejected or timeout.
+fn timed(route: Str, word: Str, times: [Int]) -> Text {
+  times.map(ms => "{route},{word} {ms}ms\n").join("")
+}
+
+// `routes` and `records` are the rows of the two files.
+fn expect_report(routes: Str, records: Str, expected: Str, command: Str = "routes records") {
+  scenarios.run(main, autostart: false, () => {
+    write_file("routes", "route,timer\n{routes}")
+    write_file("records", "route,delay\n{records}")
+    expect run_command(command) == CommandResult { stdout: expected }
+  })
+}
+
+// The answers among 40 records of a route that fits well.
+const backup_delays: List<Int> = [
+  1150, 1300, 1380, 1450, 1500, 1550, 1590, 1630, 1670, 1710, 1740, 1780, 1810, 1850, 1880, 1910,
+  1950, 1980, 2020, 2050, 2090, 2130, 2170, 2210, 2250, 2290, 2340, 2390, 2450, 2510, 2580, 2670,
+  2770, 2900, 3080, 3470,
+]
+
+// ---- The report as a whole ----
 
 test "the example in README.md" with scenarios {
   expected = """
@@ -57,6 +85,25 @@ test "the same example with only bare failures" with scenarios {
   })
 }
 
+test "a route that fits well, above a kept one, gets no remark" with scenarios {
+  north = [
+    930, 1090, 1190, 1270, 1340, 1400, 1450, 1510, 1560, 1600, 1650, 1700, 1740, 1790, 1830, 1880,
+    1930, 1980, 2020, 2070, 2130, 2180, 2240, 2290, 2360, 2420, 2490, 2570, 2660, 2750, 2860, 2990,
+    3150, 3360, 3670, 4320,
+  ]
+  expected = """
+    route  records  failed  median  spread  before  after
+    north       40       4  2.000s    0.34   12.0s   4.7s
+    sat          3       1       -       -    4.0s   4.0s  kept: fewer than 30 records
+
+    Expected setup time: 4.157s before, 3.447s after
+    Dials that no route answers: 5.00% before, 5.29% after
+
+    """
+  records = records_of("north", north, 4) + records_of("sat", [2500, 3100], 1)
+  expect_report("north,12.0s\nsat,4.0s\n", records, expected)
+}
+
 test "the report explains routes that never answered or have no records" with scenarios {
   expected = """
     route  records  failed  median  spread  before  after
@@ -84,6 +131,22 @@ test "the report says why the new timers are slower" with scenarios {
   })
 }
 
+// ---- Options and input ----
+
+test "by default, timers are from 1s to 30s, and tuning takes 30 records" with scenarios {
+  with_example(() => {
+    write_file("routes", "route,timer\nslow,60s\ndead,9s\nnew,1s\n")
+    slow = records_of("slow", List.filled_by(30, at => 33_000 + 500 * at), 0)
+    records = "route,delay\n{slow}" + "dead,failed\n".repeat(30) + "new,failed\n".repeat(29)
+    rows = run_command("routes -", input: records).stdout.lines()[1..4].map(line => "{line}")
+    expect rows == [
+      "slow        30       0  40.016s    0.11   60.0s  30.0s",
+      "dead        30      30        -       -    9.0s   1.0s  never answered",
+      "new         29      29        -       -    1.0s   1.0s  kept: fewer than 30 records",
+    ]
+  })
+}
+
 test "the pause before a redial counts toward the setup time" with scenarios {
   with_example(() => {
     write_file("routes", "route,timer\na,4s\n")
@@ -92,30 +155,17 @@ test "the pause before a redial counts toward the setup time" with scenarios {
   })
 }
 
-test "no timers are printed if the kept ones break a rule" with scenarios {
-  preface = "no timers meet the rules: with too few records,"
+test "the help gives each form of record" with scenarios {
   with_example(() => {
-    expect run_command("routes records --min 5s")
-      == refusal(1, "{preface} \"satcom\" has to keep 4.0s, which is outside 5.0s to 30.0s")
-    write_file("routes", "route,timer\na,3s\nb,4s\n")
-    expect run_command("routes -", input: "route,delay\n") == refusal(
-      1,
-      "{preface} \"a\" has to keep 3.0s, and below it \"b\" has to keep 4.0s, which is longer",
-    )
+    expect run_command("--help").stdout.contains("(2.35s, failed, rejected 0.3s or timeout 3s)")
   })
 }
 
-test "wrong input is named, with its line" with scenarios {
+test "the help gives the minimum gain" with scenarios {
   with_example(() => {
-    expect run_command("routes x") == refusal(2, "\"x\": no such file or folder")
-    expect run_command("records routes")
-      == refusal(2, "records: the header has no \"timer\" column")
-    expect run_command("routes -", input: "route,delay\nsatcom,soon\n") == refusal(
-      2,
-      "standard input:2: \"soon\" isn't a delay: expected whole milliseconds, such as 2.35s, or failed, rejected 0.3s or timeout 3s",
-    )
-    write_file("records", [u8(0xff)])
-    expect run_command("routes records") == refusal(2, "records: the text isn't UTF-8")
+    expect run_command("--help").stdout
+      .lines()
+      .any(line => line.starts_with("  --min-gain ") and line.ends_with("(0.0s by default)"))
   })
 }
 
@@ -138,6 +188,33 @@ test "a wrong option is rejected" with scenarios {
     expect outcome.stderr.starts_with("failover-tuner: {option.cut(' ').0}")
   })
 }
+
+test "wrong input is named, with its line" with scenarios {
+  with_example(() => {
+    expect run_command("routes x") == refusal(2, "\"x\": no such file or folder")
+    expect run_command("records routes")
+      == refusal(2, "records: the header has no \"timer\" column")
+    expect run_command("routes -", input: "route,delay\nsatcom,soon\n") == refusal(
+      2,
+      "standard input:2: \"soon\" isn't a delay: expected whole milliseconds, such as 2.35s, or failed, rejected 0.3s or timeout 3s",
+    )
+    write_file("records", [u8(0xff)])
+    expect run_command("routes records") == refusal(2, "records: the text isn't UTF-8")
+  })
+}
+
+test "a rejection with no time is a bad row" with scenarios {
+  with_example(() => {
+    write_file("routes", "route,timer\nnorth,6s\n")
+    rows = "north,rejected 300ms\nnorth,timeout 6s\nnorth,rejected\nnorth,2.35s\n"
+    write_file("records.csv", "route,delay\n{rows}")
+    outcome = run_command("routes records.csv")
+    expect outcome.exit_code == 2 and outcome.stdout == ""
+    expect outcome.stderr.starts_with("failover-tuner: records.csv:4: \"rejected\" isn't a delay")
+  })
+}
+
+// ---- Limits, order and kept timers ----
 
 // Names that are prefixes of each other, differ by case or need quotes.
 const route_names: List<Text> = ["a", "A", "ab", "a,\"b"]
@@ -232,17 +309,16 @@ test "the printed table follows the rules, for any files and options" (
   })
 }
 
-test "by default, timers are from 1s to 30s, and tuning takes 30 records" with scenarios {
+test "no timers are printed if the kept ones break a rule" with scenarios {
+  preface = "no timers meet the rules: with too few records,"
   with_example(() => {
-    write_file("routes", "route,timer\nslow,60s\ndead,9s\nnew,1s\n")
-    slow = records_of("slow", List.filled_by(30, at => 33_000 + 500 * at), 0)
-    records = "route,delay\n{slow}" + "dead,failed\n".repeat(30) + "new,failed\n".repeat(29)
-    rows = run_command("routes -", input: records).stdout.lines()[1..4].map(line => "{line}")
-    expect rows == [
-      "slow        30       0  40.016s    0.11   60.0s  30.0s",
-      "dead        30      30        -       -    9.0s   1.0s  never answered",
-      "new         29      29        -       -    1.0s   1.0s  kept: fewer than 30 records",
-    ]
+    expect run_command("routes records --min 5s")
+      == refusal(1, "{preface} \"satcom\" has to keep 4.0s, which is outside 5.0s to 30.0s")
+    write_file("routes", "route,timer\na,3s\nb,4s\n")
+    expect run_command("routes -", input: "route,delay\n") == refusal(
+      1,
+      "{preface} \"a\" has to keep 3.0s, and below it \"b\" has to keep 4.0s, which is longer",
+    )
   })
 }
 
@@ -260,128 +336,7 @@ test "a refusal names the routes at fault, wherever they are" with scenarios {
   })
 }
 
-test "one answer past the timer doesn't change how thousands of failures are read" with scenarios {
-  // A timer of 3s cuts off half the calls of a route whose median is 3s.
-  var rng = random.new(1), records = "route,delay\n"
-  for _ in 0..10_000 {
-    ms = (3000.0 * (0.4 * rng.normal()).exp()).to_int() else panic("it's small")
-    records += if rng.chance(0.9) and ms <= 3000 { "a,{ms}ms\n" } else { "a,failed\n" }
-  }
-
-  stray = each("3.3s", "20s", "1700000000s")
-  with_example(() => {
-    write_file("routes", "route,timer\na,3s\n")
-    clean = run_command("routes -", input: records).stdout.lines()[1].words().list()
-    found = run_command("routes -", input: "{records}a,{stray}\n").stdout.lines()[1].words().list()
-    expect clean[7] == "extrapolated:"
-    expect found[4..8] == clean[4..8]  // The spread, both timers and the remark.
-  })
-}
-
-fn records_of(route: Str, delays: [Int], failures: Size) -> Text {
-  delays.map(ms => "{route},{ms}ms\n").join("") + "{route},failed\n".repeat(failures)
-}
-
-// `word` is rejected or timeout.
-fn timed(route: Str, word: Str, times: [Int]) -> Text {
-  times.map(ms => "{route},{word} {ms}ms\n").join("")
-}
-
-// `routes` and `records` are the rows of the two files.
-fn expect_report(routes: Str, records: Str, expected: Str, command: Str = "routes records") {
-  scenarios.run(main, autostart: false, () => {
-    write_file("routes", "route,timer\n{routes}")
-    write_file("records", "route,delay\n{records}")
-    expect run_command(command) == CommandResult { stdout: expected }
-  })
-}
-
-test "three false ringbacks in a hundred records don't stretch the timers" with scenarios {
-  north = [
-    0, 20, 100, 1030, 1160, 1240, 1300, 1350, 1390, 1420, 1460, 1490, 1510, 1540, 1570, 1590, 1620,
-    1640, 1660, 1680, 1700, 1720, 1740, 1760, 1780, 1800, 1820, 1840, 1860, 1880, 1890, 1910, 1930,
-    1950, 1970, 1980, 2000, 2020, 2040, 2060, 2070, 2090, 2110, 2130, 2140, 2160, 2180, 2200, 2220,
-    2240, 2260, 2280, 2300, 2310, 2330, 2360, 2380, 2400, 2420, 2440, 2460, 2480, 2510, 2530, 2560,
-    2580, 2610, 2630, 2660, 2690, 2720, 2740, 2780, 2810, 2840, 2880, 2910, 2950, 3000, 3040, 3090,
-    3140, 3200, 3260, 3330, 3400, 3490, 3600, 3730, 3900, 4160, 4710,
-  ]
-  south = [
-    0, 20, 100, 1220, 1370, 1470, 1530, 1590, 1640, 1680, 1720, 1760, 1790, 1820, 1850, 1880, 1910,
-    1940, 1960, 1990, 2010, 2040, 2060, 2080, 2110, 2130, 2150, 2170, 2200, 2220, 2240, 2260, 2280,
-    2300, 2320, 2340, 2370, 2390, 2410, 2430, 2450, 2470, 2490, 2510, 2530, 2560, 2580, 2600, 2620,
-    2640, 2670, 2690, 2710, 2740, 2760, 2780, 2810, 2830, 2860, 2880, 2910, 2940, 2960, 2990, 3020,
-    3050, 3080, 3110, 3140, 3170, 3210, 3240, 3280, 3320, 3360, 3400, 3440, 3490, 3540, 3590, 3650,
-    3710, 3780, 3850, 3930, 4020, 4130, 4250, 4410, 4610, 4920, 5560,
-  ]
-  expected = """
-    route  records  failed  median  spread  before  after
-    north      100       8  2.201s    0.30    6.0s   4.6s
-    south      100       8  2.607s    0.30    6.0s   4.6s
-
-    Expected setup time: 2.842s before, 2.766s after
-    Dials that no route answers: 0.64% before, 0.89% after
-
-    """
-  records = records_of("north", north, 8) + records_of("south", south, 8)
-  expect_report("north,6.0s\nsouth,6.0s\n", records, expected)
-}
-
-test "a route whose answers are all within 0.1s has no curve, but is tuned" with scenarios {
-  expected = """
-    route  records  failed  median  spread  before  after
-    loop        10       7       -       -    5.0s   1.0s
-    edge        10       2  0.180s    0.39    5.0s   1.0s
-
-    Expected setup time: 6.949s before, 2.864s after
-    Dials that no route answers: 14.55% before, 14.55% after
-
-    """
-  records = records_of("loop", [0, 50, 100], 7)
-    + records_of("edge", [100, 101, 120, 150, 180, 220, 260, 330], 2)
-  expect_report("loop,5.0s\nedge,5.0s\n", records, expected, "routes records --min-records 10")
-}
-
-test "two clusters of delays don't get a timer between them" with scenarios {
-  delays = [
-    920, 1010, 1050, 1090, 1110, 1140, 1160, 1180, 1200, 1210, 1230, 1240, 1260, 1270, 1290, 1300,
-    1310, 1320, 1340, 1350, 1360, 1370, 1380, 1390, 1400, 1420, 1430, 1440, 1450, 1460, 1470, 1480,
-    1490, 1510, 1520, 1530, 1540, 1550, 1560, 1580, 1590, 1600, 1610, 1630, 1640, 1660, 1670, 1690,
-    1700, 1720, 1730, 1750, 1770, 1790, 1810, 1830, 1860, 1880, 1910, 1940, 1980, 2020, 2070, 2140,
-    2240, 2440, 5100, 5480, 5700, 5870, 6010, 6140, 6250, 6350, 6450, 6550, 6640, 6730, 6820, 6910,
-    7000, 7090, 7180, 7280, 7380, 7480, 7600, 7710, 7840, 7990, 8150, 8340, 8590, 8940, 9610,
-  ]
-  expected = """
-    route  records  failed  median  spread  before  after
-    east       100       5  2.502s    0.78   12.0s   2.3s  poor fit: tuned from its records
-    west       100       5  2.502s    0.78   12.0s   2.3s  poor fit: tuned from its records
-    south      100       5  2.502s    0.78   12.0s   2.3s  poor fit: tuned from its records
-
-    Expected setup time: 3.856s before, 3.202s after
-    Dials that no route answers: 0.01% before, 4.29% after
-
-    """
-  records = ["east", "west", "south"].map(route => records_of(route, delays, 5)).join("")
-  expect_report("east,12.0s\nwest,12.0s\nsouth,12.0s\n", records, expected)
-}
-
-test "a route that fits well, above a kept one, gets no remark" with scenarios {
-  north = [
-    930, 1090, 1190, 1270, 1340, 1400, 1450, 1510, 1560, 1600, 1650, 1700, 1740, 1790, 1830, 1880,
-    1930, 1980, 2020, 2070, 2130, 2180, 2240, 2290, 2360, 2420, 2490, 2570, 2660, 2750, 2860, 2990,
-    3150, 3360, 3670, 4320,
-  ]
-  expected = """
-    route  records  failed  median  spread  before  after
-    north       40       4  2.000s    0.34   12.0s   4.7s
-    sat          3       1       -       -    4.0s   4.0s  kept: fewer than 30 records
-
-    Expected setup time: 4.157s before, 3.447s after
-    Dials that no route answers: 5.00% before, 5.29% after
-
-    """
-  records = records_of("north", north, 4) + records_of("sat", [2500, 3100], 1)
-  expect_report("north,12.0s\nsat,4.0s\n", records, expected)
-}
+// ---- The bound on growth ----
 
 // The answers among 35 records that were made with a timer of 3s.
 const cut_short: List<Int> = [
@@ -435,35 +390,105 @@ test "a minimum that more than doubles a timer is the bound instead" with scenar
   expect_report("north,3.0s\n", records, expected, "routes records --min 8s")
 }
 
-test "delays in whole seconds are a poor fit, and follow the curve past the cutoff" with scenarios {
-  delays = List.filled(6, 1000) + List.filled(54, 2000) + List.filled(60, 3000)
+// ---- Instant answers ----
+
+test "three false ringbacks in a hundred records don't stretch the timers" with scenarios {
+  north = [
+    0, 20, 100, 1030, 1160, 1240, 1300, 1350, 1390, 1420, 1460, 1490, 1510, 1540, 1570, 1590, 1620,
+    1640, 1660, 1680, 1700, 1720, 1740, 1760, 1780, 1800, 1820, 1840, 1860, 1880, 1890, 1910, 1930,
+    1950, 1970, 1980, 2000, 2020, 2040, 2060, 2070, 2090, 2110, 2130, 2140, 2160, 2180, 2200, 2220,
+    2240, 2260, 2280, 2300, 2310, 2330, 2360, 2380, 2400, 2420, 2440, 2460, 2480, 2510, 2530, 2560,
+    2580, 2610, 2630, 2660, 2690, 2720, 2740, 2780, 2810, 2840, 2880, 2910, 2950, 3000, 3040, 3090,
+    3140, 3200, 3260, 3330, 3400, 3490, 3600, 3730, 3900, 4160, 4710,
+  ]
+  south = [
+    0, 20, 100, 1220, 1370, 1470, 1530, 1590, 1640, 1680, 1720, 1760, 1790, 1820, 1850, 1880, 1910,
+    1940, 1960, 1990, 2010, 2040, 2060, 2080, 2110, 2130, 2150, 2170, 2200, 2220, 2240, 2260, 2280,
+    2300, 2320, 2340, 2370, 2390, 2410, 2430, 2450, 2470, 2490, 2510, 2530, 2560, 2580, 2600, 2620,
+    2640, 2670, 2690, 2710, 2740, 2760, 2780, 2810, 2830, 2860, 2880, 2910, 2940, 2960, 2990, 3020,
+    3050, 3080, 3110, 3140, 3170, 3210, 3240, 3280, 3320, 3360, 3400, 3440, 3490, 3540, 3590, 3650,
+    3710, 3780, 3850, 3930, 4020, 4130, 4250, 4410, 4610, 4920, 5560,
+  ]
   expected = """
     route  records  failed  median  spread  before  after
-    whole      200      80  2.900s    0.36    3.0s   6.0s  extrapolated: longer than any recorded delay; poor fit: tuned from its records
+    north      100       8  2.201s    0.30    6.0s   4.6s
+    south      100       8  2.607s    0.30    6.0s   4.6s
 
-    Expected setup time: 11.117s before, 3.365s after
-    Dials that no route answers: 40.00% before, 2.18% after
+    Expected setup time: 2.842s before, 2.766s after
+    Dials that no route answers: 0.64% before, 0.89% after
 
     """
-  expect_report("whole,3.0s\n", records_of("whole", delays, 80), expected)
+  records = records_of("north", north, 8) + records_of("south", south, 8)
+  expect_report("north,6.0s\nsouth,6.0s\n", records, expected)
 }
 
-test "a rejection with no time is a bad row" with scenarios {
+test "a route whose answers are all within 0.1s has no curve, but is tuned" with scenarios {
+  expected = """
+    route  records  failed  median  spread  before  after
+    loop        10       7       -       -    5.0s   1.0s
+    edge        10       2  0.180s    0.39    5.0s   1.0s
+
+    Expected setup time: 6.949s before, 2.864s after
+    Dials that no route answers: 14.55% before, 14.55% after
+
+    """
+  records = records_of("loop", [0, 50, 100], 7)
+    + records_of("edge", [100, 101, 120, 150, 180, 220, 260, 330], 2)
+  expect_report("loop,5.0s\nedge,5.0s\n", records, expected, "routes records --min-records 10")
+}
+
+// ---- The cutoff, and answers past it ----
+
+test "one answer past the timer doesn't change how thousands of failures are read" with scenarios {
+  // A timer of 3s cuts off half the calls of a route whose median is 3s.
+  var rng = random.new(1), records = "route,delay\n"
+  for _ in 0..10_000 {
+    ms = (3000.0 * (0.4 * rng.normal()).exp()).to_int() else panic("it's small")
+    records += if rng.chance(0.9) and ms <= 3000 { "a,{ms}ms\n" } else { "a,failed\n" }
+  }
+
+  stray = each("3.3s", "20s", "1700000000s")
   with_example(() => {
-    write_file("routes", "route,timer\nnorth,6s\n")
-    rows = "north,rejected 300ms\nnorth,timeout 6s\nnorth,rejected\nnorth,2.35s\n"
-    write_file("records.csv", "route,delay\n{rows}")
-    outcome = run_command("routes records.csv")
-    expect outcome.exit_code == 2 and outcome.stdout == ""
-    expect outcome.stderr.starts_with("failover-tuner: records.csv:4: \"rejected\" isn't a delay")
+    write_file("routes", "route,timer\na,3s\n")
+    clean = run_command("routes -", input: records).stdout.lines()[1].words().list()
+    found = run_command("routes -", input: "{records}a,{stray}\n").stdout.lines()[1].words().list()
+    expect clean[7] == "extrapolated:"
+    expect found[4..8] == clean[4..8]  // The spread, both timers and the remark.
   })
 }
 
-test "the help gives each form of record" with scenarios {
-  with_example(() => {
-    expect run_command("--help").stdout.contains("(2.35s, failed, rejected 0.3s or timeout 3s)")
-  })
+test "one stray answer doesn't spoil the timer" with scenarios {
+  expected = """
+    route  records  failed  median  spread  before  after
+    north      161      80  2.950s    0.39    3.0s   6.0s
+
+    Expected setup time: 15.402s before, 4.301s after
+    Dials that no route answers: 50.31% before, 7.28% after
+
+    """
+  records = records_of("north", around(160, 3000.0, 0.4)[..80] + [8000], 80)
+  expect_report("north,3s\n", records, expected)
 }
+
+test "it takes three answers past the timer to move the cutoff, or all of them" with scenarios {
+  expected = """
+    route  records  failed  median  spread  before  after
+    two        112      55  2.929s    0.39    3.0s   6.0s
+    three      113      55  2.333s    0.37    3.0s   5.9s
+    all          3       1  4.249s    0.37    3.0s   5.9s  extrapolated: longer than any recorded delay
+
+    Expected setup time: 10.468s before, 4.168s after
+    Dials that no route answers: 27.26% before, 1.79% after
+
+    """
+  delays = around(110, 3000.0, 0.4)
+  records = records_of("two", delays[..55] + [7000, 8000], 55)
+    + records_of("three", delays[..55] + [7000, 8000, 9000], 55)
+    + records_of("all", [3500, 4000], 1)
+  expect_report("two,3s\nthree,3s\nall,3s\n", records, expected, "routes records --min-records 3")
+}
+
+// ---- Rejections and timeouts ----
 
 test "a quick rejection doesn't cost a whole timer" with scenarios {
   north = [
@@ -575,13 +600,6 @@ test "late rejections and very early timeouts don't bend the curve" with scenari
   expect_report("late,10.0s\nbackup,10.0s\n", records, expected)
 }
 
-// The answers among 40 records of a route that fits well.
-const backup_delays: List<Int> = [
-  1150, 1300, 1380, 1450, 1500, 1550, 1590, 1630, 1670, 1710, 1740, 1780, 1810, 1850, 1880, 1910,
-  1950, 1980, 2020, 2050, 2090, 2130, 2170, 2210, 2250, 2290, 2340, 2390, 2450, 2510, 2580, 2670,
-  2770, 2900, 3080, 3470,
-]
-
 test "records from before and after a change of timer can be pooled" with scenarios {
   north = [
     1010, 1170, 1270, 1340, 1400, 1450, 1490, 1540, 1580, 1610, 1650, 1680, 1720, 1750, 1780, 1810,
@@ -611,6 +629,104 @@ test "records from before and after a change of timer can be pooled" with scenar
 
     """
   expect_report("north,5.5s\nsouth,5.5s\nbackup,5.5s\n", records, expected)
+}
+
+// ---- No curve answers every call ----
+
+test "a route with no failures doesn't have its timer raised for no gain" with scenarios {
+  expected = """
+    route  records  failed  median  spread  before  after
+    north      100       0  2.000s    0.30   12.0s   4.9s
+    south      100      10  2.000s    0.30   12.0s   4.4s
+
+    Expected setup time: 2.232s before, 2.158s after
+    Dials that no route answers: 0.10% before, 0.12% after
+
+    """
+  records = records_of("north", around(100, 2000.0, 0.3), 0)
+    + records_of("south", around(90, 2000.0, 0.3), 10)
+  expect_report("north,12s\nsouth,12s\n", records, expected)
+}
+
+test "a route that only fails by rejecting gets a short timer, under any maximum" with scenarios {
+  expected = """
+    route  records  failed  rejected  median  spread  before  after
+    north       30      10        10  2.449s    0.20   12.0s   4.7s
+
+    Expected setup time: 9.008s before, 8.655s after
+    Dials that no route answers: 36.51% before, 36.55% after
+
+    """
+  (quick, slow) = ("north,2s\n".repeat(10), "north,3s\n".repeat(10))
+  rejected = "north,rejected 0.3s\n".repeat(10)
+  expect_report("north,12s\n", quick + slow + rejected, expected)
+  expect_report("north,12s\n", rejected + slow + quick, expected, "routes records --max 4.7s")
+}
+
+// ---- Poor fits ----
+
+test "two clusters of delays don't get a timer between them" with scenarios {
+  delays = [
+    920, 1010, 1050, 1090, 1110, 1140, 1160, 1180, 1200, 1210, 1230, 1240, 1260, 1270, 1290, 1300,
+    1310, 1320, 1340, 1350, 1360, 1370, 1380, 1390, 1400, 1420, 1430, 1440, 1450, 1460, 1470, 1480,
+    1490, 1510, 1520, 1530, 1540, 1550, 1560, 1580, 1590, 1600, 1610, 1630, 1640, 1660, 1670, 1690,
+    1700, 1720, 1730, 1750, 1770, 1790, 1810, 1830, 1860, 1880, 1910, 1940, 1980, 2020, 2070, 2140,
+    2240, 2440, 5100, 5480, 5700, 5870, 6010, 6140, 6250, 6350, 6450, 6550, 6640, 6730, 6820, 6910,
+    7000, 7090, 7180, 7280, 7380, 7480, 7600, 7710, 7840, 7990, 8150, 8340, 8590, 8940, 9610,
+  ]
+  expected = """
+    route  records  failed  median  spread  before  after
+    east       100       5  2.502s    0.78   12.0s   2.3s  poor fit: tuned from its records
+    west       100       5  2.502s    0.78   12.0s   2.3s  poor fit: tuned from its records
+    south      100       5  2.502s    0.78   12.0s   2.3s  poor fit: tuned from its records
+
+    Expected setup time: 3.856s before, 3.202s after
+    Dials that no route answers: 0.01% before, 4.29% after
+
+    """
+  records = ["east", "west", "south"].map(route => records_of(route, delays, 5)).join("")
+  expect_report("east,12.0s\nwest,12.0s\nsouth,12.0s\n", records, expected)
+}
+
+test "a small cluster of slow answers isn't cut off" with scenarios {
+  expected = """
+    route  records  failed  median  spread  before  after
+    north     1000      10  1.543s    0.36   10.0s   6.0s  poor fit: tuned from its records
+
+    Expected setup time: 1.860s before, 1.820s after
+    Dials that no route answers: 1.00% before, 1.00% after
+
+    """
+  records = records_of("north", around(970, 1500.0, 0.3) + List.filled(20, 6000), 10)
+  expect_report("north,10s\n", records, expected)
+}
+
+test "five slow answers can make a poor fit, and four can't" with scenarios {
+  expected = """
+    route  records  failed  median  spread  before  after
+    five       311       6  1.534s    0.35   10.0s   3.3s  poor fit: tuned from its records
+    four       310       6  1.528s    0.34   10.0s   3.3s
+
+    Expected setup time: 1.841s before, 1.706s after
+    Dials that no route answers: 0.04% before, 0.12% after
+
+    """
+  records = records_of("five", around(300, 1500.0, 0.3) + List.filled(5, 6000), 6)
+    + records_of("four", around(300, 1500.0, 0.3) + List.filled(4, 6000), 6)
+  expect_report("five,10s\nfour,10s\n", records, expected)
+}
+
+test "delays in whole seconds are a poor fit, and follow the curve past the cutoff" with scenarios {
+  delays = List.filled(6, 1000) + List.filled(54, 2000) + List.filled(60, 3000)
+  expected = """
+    route  records  failed  median  spread  before  after
+    whole      200      80  2.900s    0.36    3.0s   6.0s  extrapolated: longer than any recorded delay; poor fit: tuned from its records
+
+    Expected setup time: 11.117s before, 3.365s after
+    Dials that no route answers: 40.00% before, 2.18% after
+
+    """
+  expect_report("whole,3.0s\n", records_of("whole", delays, 80), expected)
 }
 
 test "a poor fit's early timeouts hand their weight to its slow cluster" with scenarios {
@@ -659,6 +775,23 @@ test "past its reach, a poor fit follows its curve and its later rejections" wit
   expect_report("split,8.0s\n", records, expected, "routes records --redial 20s")
 }
 
+test "a timer doesn't rest on a handful of records that were made with a long one" with scenarios {
+  expected = """
+    route  records  failed  median  spread  before  after
+    north     1010     676  2.998s    0.40   12.0s  13.1s  extrapolated: longer than any recorded delay
+
+    Expected setup time: 3.271s before, 3.270s after
+    Dials that no route answers: 0.12% before, 0.11% after
+
+    """
+  records = records_of("north", around(1000, 3000.0, 0.4)[..324], 0)
+    + "north,timeout 2.5s\n".repeat(676)
+    + records_of("north", around(10, 3000.0, 0.4), 0)
+  expect_report("north,12s\n", records, expected)
+}
+
+// ---- Ties, and what mustn't settle them ----
+
 // A poor fit that answers every call. With a redial of 1s, a timer of 1s is as fast as any longer.
 fn tied_records() -> Text {
   records_of("solo", List.filled(60, 1000) + List.filled(81, 5700), 0)
@@ -676,13 +809,38 @@ test "a tie doesn't send a timer past its cutoff" with scenarios {
   expect_report("solo,20.0s\n", tied_records(), expected, "routes records --redial 1s")
 }
 
-test "the help gives the minimum gain" with scenarios {
+test "the order of the records doesn't change the timer" with scenarios {
+  (quick, slow) = ("north,2s\n".repeat(10), "north,3s\n".repeat(10))
+  rejected = "north,rejected 0.3s\n".repeat(10)
   with_example(() => {
-    expect run_command("--help").stdout
-      .lines()
-      .any(line => line.starts_with("  --min-gain ") and line.ends_with("(0.0s by default)"))
+    write_file("routes", "route,timer\nnorth,12s\n")
+    expect run_command("routes -", input: "route,delay\n{slow}{quick}{rejected}")
+      == run_command("routes -", input: "route,delay\n{quick}{slow}{rejected}")
   })
 }
+
+test "a limit that rules out no chosen timer moves none, behind many quick routes" with scenarios {
+  (quick_routes, rejections, slow_ms, last_ms) = each((8, 5, 6000, 2000), (6, 1, 4000, 8000))
+  var routes_file = "route,timer\n", records = "route,delay\n"
+  for at in 0..quick_routes {
+    routes_file += "r{at},12s\n"
+    records += records_of("r{at}", List.filled(60, 1000) + List.filled(40, 300), 0)
+    records += timed("r{at}", "rejected", List.filled(rejections, 300))
+  }
+
+  records += records_of("slow", List.filled(15, 2000) + List.filled(15, slow_ms), 30)
+  records += records_of("last", List.filled(15, 1000) + List.filled(15, last_ms), 30)
+  with_example(() => {
+    write_file("routes", routes_file + "slow,12s\nlast,12s\n")
+    write_file("records", records)
+    usual = run_command("routes records")
+    timers = usual.stdout.lines()[1..quick_routes + 3].map(row => "{row.words().list()[7]}")
+    expect run_command("routes records --max {timers[0]}") == usual
+    expect run_command("routes records --min {timers[timers.size - 1]}") == usual
+  })
+}
+
+// ---- The minimum gain ----
 
 // Two routes whose best timers save a little under 0.026s over timers of 7s.
 fn steady_records() -> Text {
@@ -733,6 +891,46 @@ test "a saving over the minimum gain gets the best timers" with scenarios {
   expect_report("north,7.0s\nsouth,7.0s\n", steady_records(), expected, command)
 }
 
+test "a dead route's wait that's exactly the minimum gain is saved" with scenarios {
+  // The second route answers every call within 1s, so the saving is what the first timer loses.
+  records =
+    records_of("dead", [], 30) + records_of("live", List.filled(90, 200) + List.filled(70, 900), 0)
+  with_example(() => {
+    write_file("records", "route,delay\n{records}")
+    for ms in 100..=2000 by 100 {
+      write_file("routes", "route,timer\ndead,{1000 + ms}ms\nlive,1s\n")
+      expect run_command("routes records --min-gain {ms}ms") == run_command("routes records")
+      expect run_command("routes records --min-gain {ms + 1}ms").stdout
+        .ends_with("would save only {(F64(ms) / 1000.0).to_fixed(3)}s.\n")
+    }
+  })
+}
+
+test "best timers that are the current ones are no change, unless the minimum is 0s"
+    with scenarios {
+  solo = [
+    1030, 1190, 1280, 1360, 1420, 1470, 1520, 1570, 1610, 1650, 1700, 1740, 1780, 1820, 1860, 1900,
+    1940, 1980, 2020, 2060, 2110, 2150, 2200, 2250, 2300, 2360, 2420, 2480, 2550, 2630, 2720, 2820,
+    2950, 3120, 3360, 3870,
+  ]
+  usual = """
+    route  records  failed  median  spread  before  after
+    solo        40       4  2.006s    0.30    4.5s   4.5s
+
+    Expected setup time: 3.699s before, 3.699s after
+    Dials that no route answers: 10.00% before, 10.00% after
+
+    """
+  (min_gain, ending) =
+    each(("0s", ""), ("1ms", "No change: the best timers would save only 0.000s.\n"))
+  expect_report(
+    "solo,4.5s\n",
+    records_of("solo", solo, 4),
+    usual + ending,
+    "routes records --min-gain {min_gain}",
+  )
+}
+
 test "with no change, a poor fit and a kept route have their usual remarks" with scenarios {
   north = [
     820, 980, 1080, 1160, 1230, 1290, 1350, 1400, 1450, 1500, 1550, 1600, 1640, 1690, 1740, 1780,
@@ -766,44 +964,6 @@ test "with no change, a poor fit and a kept route have their usual remarks" with
   )
 }
 
-test "best timers that are the current ones are no change, unless the minimum is 0s"
-    with scenarios {
-  solo = [
-    1030, 1190, 1280, 1360, 1420, 1470, 1520, 1570, 1610, 1650, 1700, 1740, 1780, 1820, 1860, 1900,
-    1940, 1980, 2020, 2060, 2110, 2150, 2200, 2250, 2300, 2360, 2420, 2480, 2550, 2630, 2720, 2820,
-    2950, 3120, 3360, 3870,
-  ]
-  usual = """
-    route  records  failed  median  spread  before  after
-    solo        40       4  2.006s    0.30    4.5s   4.5s
-
-    Expected setup time: 3.699s before, 3.699s after
-    Dials that no route answers: 10.00% before, 10.00% after
-
-    """
-  (min_gain, ending) =
-    each(("0s", ""), ("1ms", "No change: the best timers would save only 0.000s.\n"))
-  expect_report(
-    "solo,4.5s\n",
-    records_of("solo", solo, 4),
-    usual + ending,
-    "routes records --min-gain {min_gain}",
-  )
-}
-
-test "the minimum gain does nothing if the setup times are unknown" with scenarios {
-  expected = """
-    route  records  failed  median  spread  before  after
-    dead        30      30       -       -    5.0s   1.0s  never answered
-
-    Expected setup time: unknown before, unknown after
-    Dials that no route answers: 100.00% before, 100.00% after
-    By these records, no route would answer within any timers that are allowed.
-
-    """
-  expect_report("dead,5.0s\n", records_of("dead", [], 30), expected, "routes records --min-gain 5s")
-}
-
 test "a timer that's held back isn't called extrapolated" with scenarios {
   delays = List.filled(6, 1000) + List.filled(54, 2000) + List.filled(60, 3000)
   expected = """
@@ -823,19 +983,17 @@ test "a timer that's held back isn't called extrapolated" with scenarios {
   )
 }
 
-test "a dead route's wait that's exactly the minimum gain is saved" with scenarios {
-  // The second route answers every call within 1s, so the saving is what the first timer loses.
-  records =
-    records_of("dead", [], 30) + records_of("live", List.filled(90, 200) + List.filled(70, 900), 0)
-  with_example(() => {
-    write_file("records", "route,delay\n{records}")
-    for ms in 100..=2000 by 100 {
-      write_file("routes", "route,timer\ndead,{1000 + ms}ms\nlive,1s\n")
-      expect run_command("routes records --min-gain {ms}ms") == run_command("routes records")
-      expect run_command("routes records --min-gain {ms + 1}ms").stdout
-        .ends_with("would save only {(F64(ms) / 1000.0).to_fixed(3)}s.\n")
-    }
-  })
+test "the minimum gain does nothing if the setup times are unknown" with scenarios {
+  expected = """
+    route  records  failed  median  spread  before  after
+    dead        30      30       -       -    5.0s   1.0s  never answered
+
+    Expected setup time: unknown before, unknown after
+    Dials that no route answers: 100.00% before, 100.00% after
+    By these records, no route would answer within any timers that are allowed.
+
+    """
+  expect_report("dead,5.0s\n", records_of("dead", [], 30), expected, "routes records --min-gain 5s")
 }
 
 test "current timers that break the limits or the order change, for any gain" with scenarios {
@@ -851,140 +1009,5 @@ test "current timers that break the limits or the order change, for any gain" wi
     usual = run_command("routes records {limits}")
     expect usual.exit_code == 0
     expect run_command("routes records {limits} --min-gain 60s") == usual
-  })
-}
-
-test "the order of the records doesn't change the timer" with scenarios {
-  (quick, slow) = ("north,2s\n".repeat(10), "north,3s\n".repeat(10))
-  rejected = "north,rejected 0.3s\n".repeat(10)
-  with_example(() => {
-    write_file("routes", "route,timer\nnorth,12s\n")
-    expect run_command("routes -", input: "route,delay\n{slow}{quick}{rejected}")
-      == run_command("routes -", input: "route,delay\n{quick}{slow}{rejected}")
-  })
-}
-
-test "a route with no failures doesn't have its timer raised for no gain" with scenarios {
-  expected = """
-    route  records  failed  median  spread  before  after
-    north      100       0  2.000s    0.30   12.0s   4.9s
-    south      100      10  2.000s    0.30   12.0s   4.4s
-
-    Expected setup time: 2.232s before, 2.158s after
-    Dials that no route answers: 0.10% before, 0.12% after
-
-    """
-  records = records_of("north", around(100, 2000.0, 0.3), 0)
-    + records_of("south", around(90, 2000.0, 0.3), 10)
-  expect_report("north,12s\nsouth,12s\n", records, expected)
-}
-
-test "a route that only fails by rejecting gets a short timer, under any maximum" with scenarios {
-  expected = """
-    route  records  failed  rejected  median  spread  before  after
-    north       30      10        10  2.449s    0.20   12.0s   4.7s
-
-    Expected setup time: 9.008s before, 8.655s after
-    Dials that no route answers: 36.51% before, 36.55% after
-
-    """
-  (quick, slow) = ("north,2s\n".repeat(10), "north,3s\n".repeat(10))
-  rejected = "north,rejected 0.3s\n".repeat(10)
-  expect_report("north,12s\n", quick + slow + rejected, expected)
-  expect_report("north,12s\n", rejected + slow + quick, expected, "routes records --max 4.7s")
-}
-
-test "a small cluster of slow answers isn't cut off" with scenarios {
-  expected = """
-    route  records  failed  median  spread  before  after
-    north     1000      10  1.543s    0.36   10.0s   6.0s  poor fit: tuned from its records
-
-    Expected setup time: 1.860s before, 1.820s after
-    Dials that no route answers: 1.00% before, 1.00% after
-
-    """
-  records = records_of("north", around(970, 1500.0, 0.3) + List.filled(20, 6000), 10)
-  expect_report("north,10s\n", records, expected)
-}
-
-test "five slow answers can make a poor fit, and four can't" with scenarios {
-  expected = """
-    route  records  failed  median  spread  before  after
-    five       311       6  1.534s    0.35   10.0s   3.3s  poor fit: tuned from its records
-    four       310       6  1.528s    0.34   10.0s   3.3s
-
-    Expected setup time: 1.841s before, 1.706s after
-    Dials that no route answers: 0.04% before, 0.12% after
-
-    """
-  records = records_of("five", around(300, 1500.0, 0.3) + List.filled(5, 6000), 6)
-    + records_of("four", around(300, 1500.0, 0.3) + List.filled(4, 6000), 6)
-  expect_report("five,10s\nfour,10s\n", records, expected)
-}
-
-test "one stray answer doesn't spoil the timer" with scenarios {
-  expected = """
-    route  records  failed  median  spread  before  after
-    north      161      80  2.950s    0.39    3.0s   6.0s
-
-    Expected setup time: 15.402s before, 4.301s after
-    Dials that no route answers: 50.31% before, 7.28% after
-
-    """
-  records = records_of("north", around(160, 3000.0, 0.4)[..80] + [8000], 80)
-  expect_report("north,3s\n", records, expected)
-}
-
-test "it takes three answers past the timer to move the cutoff, or all of them" with scenarios {
-  expected = """
-    route  records  failed  median  spread  before  after
-    two        112      55  2.929s    0.39    3.0s   6.0s
-    three      113      55  2.333s    0.37    3.0s   5.9s
-    all          3       1  4.249s    0.37    3.0s   5.9s  extrapolated: longer than any recorded delay
-
-    Expected setup time: 10.468s before, 4.168s after
-    Dials that no route answers: 27.26% before, 1.79% after
-
-    """
-  delays = around(110, 3000.0, 0.4)
-  records = records_of("two", delays[..55] + [7000, 8000], 55)
-    + records_of("three", delays[..55] + [7000, 8000, 9000], 55)
-    + records_of("all", [3500, 4000], 1)
-  expect_report("two,3s\nthree,3s\nall,3s\n", records, expected, "routes records --min-records 3")
-}
-
-test "a timer doesn't rest on a handful of records that were made with a long one" with scenarios {
-  expected = """
-    route  records  failed  median  spread  before  after
-    north     1010     676  2.998s    0.40   12.0s  13.1s  extrapolated: longer than any recorded delay
-
-    Expected setup time: 3.271s before, 3.270s after
-    Dials that no route answers: 0.12% before, 0.11% after
-
-    """
-  records = records_of("north", around(1000, 3000.0, 0.4)[..324], 0)
-    + "north,timeout 2.5s\n".repeat(676)
-    + records_of("north", around(10, 3000.0, 0.4), 0)
-  expect_report("north,12s\n", records, expected)
-}
-
-test "a limit that rules out no chosen timer moves none, behind many quick routes" with scenarios {
-  (quick_routes, rejections, slow_ms, last_ms) = each((8, 5, 6000, 2000), (6, 1, 4000, 8000))
-  var routes_file = "route,timer\n", records = "route,delay\n"
-  for at in 0..quick_routes {
-    routes_file += "r{at},12s\n"
-    records += records_of("r{at}", List.filled(60, 1000) + List.filled(40, 300), 0)
-    records += timed("r{at}", "rejected", List.filled(rejections, 300))
-  }
-
-  records += records_of("slow", List.filled(15, 2000) + List.filled(15, slow_ms), 30)
-  records += records_of("last", List.filled(15, 1000) + List.filled(15, last_ms), 30)
-  with_example(() => {
-    write_file("routes", routes_file + "slow,12s\nlast,12s\n")
-    write_file("records", records)
-    usual = run_command("routes records")
-    timers = usual.stdout.lines()[1..quick_routes + 3].map(row => "{row.words().list()[7]}")
-    expect run_command("routes records --max {timers[0]}") == usual
-    expect run_command("routes records --min {timers[timers.size - 1]}") == usual
   })
 }

@@ -1,3 +1,4 @@
+// The tests are grouped by rule. A helper that several groups use is at the top.
 import random
 import ./exhaustive
 import ./forecast { Attempt }
@@ -26,52 +27,6 @@ fn route_with(calls: Size, tenths: Int) -> Route {
   route
 }
 
-test "a timer that's too long and one that's too short end up close together" {
-  from_long = tune([route_with(20_000, 200)], settings)
-  from_short = tune([route_with(20_000, 35)], settings)
-  expect 60 < from_long.timers[0].tenths < 90
-  expect (from_short.timers[0].tenths - from_long.timers[0].tenths).abs() <= 10
-  expect from_long.after.setup < from_long.before.setup
-  expect from_short.after.unanswered < from_short.before.unanswered / 2.0
-}
-
-test "a route is tuned once it has the minimum of records, counting failures" {
-  expect tune([route_with(29, 200)], settings).timers[0].tenths == 200
-  expect tune([route_with(30, 200)], settings).timers[0].tenths < 200
-  dead = Route { name: "a", timer: Timer { tenths: 200 }, failures: 30 }
-  expect tune([dead], settings).timers[0].tenths == 10
-}
-
-test "a kept timer bounds the routes above and below it" {
-  expect tune([route_with(500, 200), route_with(3, 150)], settings).timers[0].tenths == 150
-  expect tune([route_with(3, 40), route_with(500, 200)], settings).timers[1].tenths == 40
-}
-
-type Tenths = Int where 10 <= it <= 300
-
-test "timers that already follow the rules are never made slower" (
-  histories: List<(List<u16>, u8, Tenths)>,
-  min_records: u8,
-) {
-  routes = histories.sorted_by(history => -history.2).map(((delays, failures, tenths)) => Route {
-    name: "a",
-    timer: Timer { tenths },
-    delays: delays.map(ms => Delay { ms }),
-    failures,
-  })
-
-  tuning = tune(routes, Settings { ..settings, min_records })
-  expect tuning.after.setup <= tuning.before.setup * (1.0 + 1e-9)
-}
-
-test "timers aren't made slower where every delay is far above the maximum" {
-  dead = Route { name: "a", timer: Timer { tenths: 10 } }
-  delays = [Delay { ms: 64_722 }] + List.filled(18, Delay { ms: 64_851 })
-  slow = Route { name: "b", timer: Timer { tenths: 299 }, delays, failures: 153 }
-  tuning = tune([slow, dead], Settings { ..settings, min_records: 0 })
-  expect tuning.after.setup <= tuning.before.setup
-}
-
 // A route with anything from no records to thousands of failures, whose delays may be equal or
 // scattered, and far below its timer or far above it.
 fn odd_route(edit rng: random.Rng) -> Route {
@@ -85,6 +40,111 @@ fn odd_route(edit rng: random.Rng) -> Route {
 
   failures = [0, 0, 1, 3, 50, 5000][rng.below(6)]
   Route { name: "a", timer: Timer { tenths: 1 + rng.below(14) }, delays, failures }
+}
+
+// A route whose delays come in up to three clusters. They may be instant, rounded to tenths or to
+// seconds, or past the timer.
+fn clustered_route(edit rng: random.Rng) -> Route {
+  var route = Route { name: "a", timer: Timer { tenths: 1 + rng.below(80) } }
+  (calls, unit) = ([12, 100, 1200][rng.below(3)], [1, 1, 100, 1000][rng.below(4)])
+  for _ in 0..=rng.below(3) {
+    (median_ms, spread) = (10.0.pow(1.8 + 2.0 * rng.float()), 0.5 * rng.float())
+    for _ in 0..=rng.below(calls) {
+      ms = (median_ms * (spread * rng.normal()).exp()).to_int() else panic("it's small")
+      route.delays.push(Delay { ms: ms.round_up(unit) })
+    }
+  }
+
+  route.failures = rng.below([1, 4, calls][rng.below(3)])
+  route
+}
+
+// Adds rejections and timeouts in up to two clusters each. They may be of no length, tie with an
+// answer or with each other, differ by a few milliseconds, or be at or past the timer.
+fn add_timed_failures(edit route: Route, edit rng: random.Rng) {
+  if rng.chance(0.3) { route.failures = 0 }
+  timer_ms = 100 * route.timer.tenths
+  for cluster in 0..4 {
+    if rng.chance(0.4) { continue }
+    answer_ms = rng.choice(route.delays)?.ms else 300
+    last_ms = route.delays.map(delay => delay.ms).max() else 300
+    start = [0, answer_ms, last_ms, timer_ms - 100, timer_ms - 3, rng.below(timer_ms)][rng.below(6)]
+    (width, unit) = ([1, 6, 200, 2 * timer_ms][rng.below(4)], [1, 1, 100][rng.below(3)])
+    edit failed = if cluster < 2 { route.rejections } else { route.timeouts }
+    for _ in 0..=rng.below([3, 20, 300][rng.below(3)]) {
+      failed.push(Delay { ms: (start + rng.below(width)).round_up(unit) })
+    }
+  }
+}
+
+// Up to four routes of any kind.
+fn any_network(edit rng: random.Rng) -> List<Route> {
+  var routes = List<Route>()
+  for _ in 0..=rng.below(4) {
+    var route = if rng.chance(0.7) { clustered_route(edit rng) } else { odd_route(edit rng) }
+    if rng.chance(0.5) { add_timed_failures(edit route, edit rng) }
+    routes.push(route)
+  }
+
+  routes
+}
+
+fn expect_as_plain(route: Route, min_records: Int) {
+  has_curve = route.record_count() >= min_records and route.delays.any(delay => delay.ms > 100)
+  model = model_of(route, Settings { ..settings, min_records })
+  expect (model.basis is :poorly_fitted(_, _)) == (has_curve and plain.is_poor_fit(route))
+  attempts = if has_curve {
+    plain.attempts(route, 200)
+  } else {
+    plain.attempts_without_curve(route, 200)
+  }
+
+  for at, expected in attempts {
+    found = model.attempt(Timer { tenths: at + 1 })
+    expect (found.answered - expected.answered).abs() < 1e-9 and 0.0 <= found.answered <= 1.0
+    expect (found.wait - expected.wait).abs() < 1e-9
+  }
+}
+
+// ---- Kept timers and the bound on growth ----
+
+test "a route is tuned once it has the minimum of records, counting failures" {
+  expect tune([route_with(29, 200)], settings).timers[0].tenths == 200
+  expect tune([route_with(30, 200)], settings).timers[0].tenths < 200
+  dead = Route { name: "a", timer: Timer { tenths: 200 }, failures: 30 }
+  expect tune([dead], settings).timers[0].tenths == 10
+}
+
+test "a kept timer bounds the routes above and below it" {
+  expect tune([route_with(500, 200), route_with(3, 150)], settings).timers[0].tenths == 150
+  expect tune([route_with(3, 40), route_with(500, 200)], settings).timers[1].tenths == 40
+}
+
+test "bounds that aren't reached don't move a timer" {
+  route = route_with(each(100..160), each(150, 160, 170, 180))
+  routes = [Route { ..route, failures: 0 }]
+  limits = Limits { ..settings.limits, max: Timer { tenths: 100_000 } }
+  tuning = tune(routes, Settings { ..settings, limits })
+  free = search.best_timers(tuning.models, [none], [limits.max], limits, 10.0)
+  if free[0].tenths <= 2 * route.timer.tenths { expect tuning.timers == free }
+}
+
+// ---- The timers are the fastest ----
+
+fn expect_best(routes: [Route], models: List<Model>, kept: [Timer?], chosen: Settings) {
+  bounds = List.filled_by(routes.size, at => {
+    longest = routes[at..].map(route => route.timer.tenths).max() else panic("it has this route")
+    Timer { tenths: max(2 * longest, chosen.limits.min.tenths) }
+  })
+
+  redial = F64(chosen.redial.ms) / 1000.0
+  outcome = some(tune(routes, chosen)) catch _ { none }
+  exhaustive.expect_none_better(outcome?.timers, models, kept, bounds, chosen.limits, redial)
+  if outcome is some(tuning) {
+    expect tuning.models == models
+    expect tuning.before == forecast.forecast(models, routes.map(route => route.timer), redial)
+    expect tuning.after == forecast.forecast(models, tuning.timers, redial)
+  }
 }
 
 test "no allowed timers are better, going by the fit of each route's own records" (seed: Int) {
@@ -148,19 +208,123 @@ test "no allowed timers are better, with rejections and timeouts too" (seed: Int
   expect_best(routes, routes.map(route => model_of(route, chosen)), kept, chosen)
 }
 
-fn expect_best(routes: [Route], models: List<Model>, kept: [Timer?], chosen: Settings) {
-  bounds = List.filled_by(routes.size, at => {
-    longest = routes[at..].map(route => route.timer.tenths).max() else panic("it has this route")
-    Timer { tenths: max(2 * longest, chosen.limits.min.tenths) }
+type Tenths = Int where 10 <= it <= 300
+
+test "timers that already follow the rules are never made slower" (
+  histories: List<(List<u16>, u8, Tenths)>,
+  min_records: u8,
+) {
+  routes = histories.sorted_by(history => -history.2).map(((delays, failures, tenths)) => Route {
+    name: "a",
+    timer: Timer { tenths },
+    delays: delays.map(ms => Delay { ms }),
+    failures,
   })
 
-  redial = F64(chosen.redial.ms) / 1000.0
-  outcome = some(tune(routes, chosen)) catch _ { none }
-  exhaustive.expect_none_better(outcome?.timers, models, kept, bounds, chosen.limits, redial)
-  if outcome is some(tuning) {
-    expect tuning.models == models
-    expect tuning.before == forecast.forecast(models, routes.map(route => route.timer), redial)
-    expect tuning.after == forecast.forecast(models, tuning.timers, redial)
+  tuning = tune(routes, Settings { ..settings, min_records })
+  expect tuning.after.setup <= tuning.before.setup * (1.0 + 1e-9)
+}
+
+test "timers aren't made slower where every delay is far above the maximum" {
+  dead = Route { name: "a", timer: Timer { tenths: 10 } }
+  delays = [Delay { ms: 64_722 }] + List.filled(18, Delay { ms: 64_851 })
+  slow = Route { name: "b", timer: Timer { tenths: 299 }, delays, failures: 153 }
+  tuning = tune([slow, dead], Settings { ..settings, min_records: 0 })
+  expect tuning.after.setup <= tuning.before.setup
+}
+
+test "a timer that's too long and one that's too short end up close together" {
+  from_long = tune([route_with(20_000, 200)], settings)
+  from_short = tune([route_with(20_000, 35)], settings)
+  expect 60 < from_long.timers[0].tenths < 90
+  expect (from_short.timers[0].tenths - from_long.timers[0].tenths).abs() <= 10
+  expect from_long.after.setup < from_long.before.setup
+  expect from_short.after.unanswered < from_short.before.unanswered / 2.0
+}
+
+// ---- What a route is forecast to do ----
+
+test "a fit is judged and forecast as the plain version says" (seed: Int) {
+  var rng = random.new(seed)
+  route = clustered_route(edit rng)
+  expect_as_plain(route, 1)
+}
+
+test "a route with rejections and timeouts is judged and forecast as the plain version says" (
+  seed: Int,
+) {
+  var rng = random.new(seed)
+  var route = if rng.chance(0.7) { clustered_route(edit rng) } else { odd_route(edit rng) }
+  add_timed_failures(edit route, edit rng)
+  expect_as_plain(route, if rng.chance(0.9) { 1 } else { 100_000 })
+}
+
+test "no forecast is far from the records, for any timer that they cover" (seed: Int) {
+  var rng = random.new(seed)
+  route = clustered_route(edit rng)
+  model = tune([route], Settings { ..settings, min_records: 1 }).models[0]
+  calls = F64(route.record_count())
+  for tenths in 1..=route.timer.tenths {
+    recorded = F64(route.delays.count(delay => delay.ms <= 100 * tenths)) / calls
+    gap = (model.attempt(Timer { tenths }).answered - recorded).abs()
+    expect gap <= max(0.05, 1.5 / calls.sqrt()) + 1e-9
+  }
+}
+
+// The search relies on this to stop early.
+test "a longer timer never answers fewer calls or waits less, whatever the records" (
+  delays: List<Delay>,
+  failures: u8,
+  rejections: List<Delay>,
+  timeouts: List<Delay>,
+  timer: Timer,
+) {
+  route = Route { name: "a", timer, delays, failures, rejections, timeouts }
+  model = model_of(route, Settings { ..settings, min_records: 1 })
+  var shorter = Attempt { answered: 0.0, wait: 0.0 }
+  for power in 0..=60 {
+    found = model.attempt(Timer { tenths: 1 << power })
+    expect shorter.answered - 1e-12 <= found.answered <= 1.0 + 1e-12
+
+    // The share that's still waiting is rounded, and then multiplied by the timer.
+    limit = F64(1 << power) / 10.0
+    expect shorter.wait - 1e-12 * limit <= found.wait <= limit * (1.0 + 1e-12)
+    shorter = found
+  }
+}
+
+test "no curve is forecast to answer every call, so a longer timer always costs time" (seed: Int) {
+  var rng = random.new(seed)
+  for route in any_network(edit rng) {
+    model = model_of(route, Settings { ..settings, min_records: 1 })
+    curve = model.curve() else continue
+    expect curve.answer_chance(1e30) < 1.0
+
+    // Up to its reach, a poor fit may show that every call has ended.
+    (long, longer) = (Timer { tenths: 1_000_000 }, Timer { tenths: 2_000_000 })
+    if model.basis is :poorly_fitted(_, tally) and tally.within(long).ended.share == 1.0 {
+      continue
+    }
+
+    // At least one record is still waiting, and at least one such call in that many goes silent.
+    least_wait = (longer.seconds() - long.seconds()) / F64(route.record_count() + 1).powi(2)
+    expect model.attempt(longer).wait - model.attempt(long).wait > least_wait
+  }
+}
+
+test "instant answers, however many, only take their own share of a route's calls" (seed: Int) {
+  var rng = random.new(seed)
+  clean = route_with(2000 + rng.below(1000), 30 + rng.below(60))
+  instants = List.filled_by(1 + rng.below([5, 100, 5000][rng.below(3)]), _ => rng.below(101))
+  mixed = Route { ..clean, delays: instants.map(ms => Delay { ms }) + clean.delays }
+
+  without = tune([clean], settings).models[0]
+  model = tune([mixed], settings).models[0]
+  (others, calls) = (F64(clean.record_count()), F64(mixed.record_count()))
+  for tenths in 1..=300 {
+    (rest, found) = (without.attempt(Timer { tenths }), model.attempt(Timer { tenths }))
+    expect (found.answered - (F64(instants.size) + others * rest.answered) / calls).abs() < 1e-9
+    expect (found.wait - (F64(instants.sum()) / 1000.0 + others * rest.wait) / calls).abs() < 1e-9
   }
 }
 
@@ -184,131 +348,7 @@ test "a few answers past the timer, however late, barely change the tuning" (see
     < 1.02 * expected.after.setup
 }
 
-test "instant answers, however many, only take their own share of a route's calls" (seed: Int) {
-  var rng = random.new(seed)
-  clean = route_with(2000 + rng.below(1000), 30 + rng.below(60))
-  instants = List.filled_by(1 + rng.below([5, 100, 5000][rng.below(3)]), _ => rng.below(101))
-  mixed = Route { ..clean, delays: instants.map(ms => Delay { ms }) + clean.delays }
-
-  without = tune([clean], settings).models[0]
-  model = tune([mixed], settings).models[0]
-  (others, calls) = (F64(clean.record_count()), F64(mixed.record_count()))
-  for tenths in 1..=300 {
-    (rest, found) = (without.attempt(Timer { tenths }), model.attempt(Timer { tenths }))
-    expect (found.answered - (F64(instants.size) + others * rest.answered) / calls).abs() < 1e-9
-    expect (found.wait - (F64(instants.sum()) / 1000.0 + others * rest.wait) / calls).abs() < 1e-9
-  }
-}
-
-// A route whose delays come in up to three clusters. They may be instant, rounded to tenths or to
-// seconds, or past the timer.
-fn clustered_route(edit rng: random.Rng) -> Route {
-  var route = Route { name: "a", timer: Timer { tenths: 1 + rng.below(80) } }
-  (calls, unit) = ([12, 100, 1200][rng.below(3)], [1, 1, 100, 1000][rng.below(4)])
-  for _ in 0..=rng.below(3) {
-    (median_ms, spread) = (10.0.pow(1.8 + 2.0 * rng.float()), 0.5 * rng.float())
-    for _ in 0..=rng.below(calls) {
-      ms = (median_ms * (spread * rng.normal()).exp()).to_int() else panic("it's small")
-      route.delays.push(Delay { ms: ms.round_up(unit) })
-    }
-  }
-
-  route.failures = rng.below([1, 4, calls][rng.below(3)])
-  route
-}
-
-test "no forecast is far from the records, for any timer that they cover" (seed: Int) {
-  var rng = random.new(seed)
-  route = clustered_route(edit rng)
-  model = tune([route], Settings { ..settings, min_records: 1 }).models[0]
-  calls = F64(route.record_count())
-  for tenths in 1..=route.timer.tenths {
-    recorded = F64(route.delays.count(delay => delay.ms <= 100 * tenths)) / calls
-    gap = (model.attempt(Timer { tenths }).answered - recorded).abs()
-    expect gap <= max(0.05, 1.5 / calls.sqrt()) + 1e-9
-  }
-}
-
-test "a fit is judged and forecast as the plain version says" (seed: Int) {
-  var rng = random.new(seed)
-  route = clustered_route(edit rng)
-  expect_as_plain(route, 1)
-}
-
-test "so is any route with rejections and timeouts" (seed: Int) {
-  var rng = random.new(seed)
-  var route = if rng.chance(0.7) { clustered_route(edit rng) } else { odd_route(edit rng) }
-  add_timed_failures(edit route, edit rng)
-  expect_as_plain(route, if rng.chance(0.9) { 1 } else { 100_000 })
-}
-
-// Adds rejections and timeouts in up to two clusters each. They may be of no length, tie with an
-// answer or with each other, differ by a few milliseconds, or be at or past the timer.
-fn add_timed_failures(edit route: Route, edit rng: random.Rng) {
-  if rng.chance(0.3) { route.failures = 0 }
-  timer_ms = 100 * route.timer.tenths
-  for cluster in 0..4 {
-    if rng.chance(0.4) { continue }
-    answer_ms = rng.choice(route.delays)?.ms else 300
-    last_ms = route.delays.map(delay => delay.ms).max() else 300
-    start = [0, answer_ms, last_ms, timer_ms - 100, timer_ms - 3, rng.below(timer_ms)][rng.below(6)]
-    (width, unit) = ([1, 6, 200, 2 * timer_ms][rng.below(4)], [1, 1, 100][rng.below(3)])
-    edit failed = if cluster < 2 { route.rejections } else { route.timeouts }
-    for _ in 0..=rng.below([3, 20, 300][rng.below(3)]) {
-      failed.push(Delay { ms: (start + rng.below(width)).round_up(unit) })
-    }
-  }
-}
-
-fn expect_as_plain(route: Route, min_records: Int) {
-  has_curve = route.record_count() >= min_records and route.delays.any(delay => delay.ms > 100)
-  model = model_of(route, Settings { ..settings, min_records })
-  expect (model.basis is :poorly_fitted(_, _)) == (has_curve and plain.is_poor_fit(route))
-  attempts = if has_curve {
-    plain.attempts(route, 200)
-  } else {
-    plain.attempts_without_curve(route, 200)
-  }
-
-  for at, expected in attempts {
-    found = model.attempt(Timer { tenths: at + 1 })
-    expect (found.answered - expected.answered).abs() < 1e-9 and 0.0 <= found.answered <= 1.0
-    expect (found.wait - expected.wait).abs() < 1e-9
-  }
-}
-
-test "bounds that aren't reached don't move a timer" {
-  route = route_with(each(100..160), each(150, 160, 170, 180))
-  routes = [Route { ..route, failures: 0 }]
-  limits = Limits { ..settings.limits, max: Timer { tenths: 100_000 } }
-  tuning = tune(routes, Settings { ..settings, limits })
-  free = search.best_timers(tuning.models, [none], [limits.max], limits, 10.0)
-  if free[0].tenths <= 2 * route.timer.tenths { expect tuning.timers == free }
-}
-
-test "one wild delay in a poor fit isn't searched for, under a huge maximum" {
-  delays = List.filled(30, Delay { ms: 20_000 }) + [Delay { ms: 1_700_000_000_000 }]
-  huge = Timer { tenths: 90_000_000_000 }
-  route = Route {
-    name: "a",
-    timer: each(huge, Timer { tenths: 300 }),
-    delays,
-    failures: each(0, 5),
-  }
-
-  tuning =
-    tune([route, route], Settings { ..settings, limits: Limits { ..settings.limits, max: huge } })
-  expect tuning.timers == [Timer { tenths: 200 }, Timer { tenths: 200 }]
-}
-
-test "of two timers that the records make equally fast, the shorter is chosen" {
-  (quick, slow, failures) = each((33, 6, 5), (39, 13, 20))
-  delays = List.filled(quick, Delay { ms: 1000 }) + List.filled(slow, Delay { ms: 9000 })
-  tuning = tune([Route { name: "a", timer: Timer { tenths: 100 }, delays, failures }], settings)
-  longer = forecast.forecast(tuning.models, [Timer { tenths: 90 }], 10.0)
-  expect (longer.setup - tuning.after.setup).abs() < 1e-12
-  expect tuning.timers == [Timer { tenths: 10 }]
-}
+// ---- Rejections and timeouts ----
 
 test "rejections, however many or late, only take their own share of a route's calls" (seed: Int) {
   var rng = random.new(seed)
@@ -325,28 +365,6 @@ test "rejections, however many or late, only take their own share of a route's c
     rejected_wait = F64(times.sum(ms => min(ms, 100 * tenths))) / 1000.0
     expect (found.answered - others * rest.answered / calls).abs() < 1e-9
     expect (found.wait - (rejected_wait + others * rest.wait) / calls).abs() < 1e-9
-  }
-}
-
-// The search relies on this to stop early.
-test "a longer timer never answers fewer calls or waits less, whatever the records" (
-  delays: List<Delay>,
-  failures: u8,
-  rejections: List<Delay>,
-  timeouts: List<Delay>,
-  timer: Timer,
-) {
-  route = Route { name: "a", timer, delays, failures, rejections, timeouts }
-  model = model_of(route, Settings { ..settings, min_records: 1 })
-  var shorter = Attempt { answered: 0.0, wait: 0.0 }
-  for power in 0..=60 {
-    found = model.attempt(Timer { tenths: 1 << power })
-    expect shorter.answered - 1e-12 <= found.answered <= 1.0 + 1e-12
-
-    // The share that's still waiting is rounded, and then multiplied by the timer.
-    limit = F64(1 << power) / 10.0
-    expect shorter.wait - 1e-12 * limit <= found.wait <= limit * (1.0 + 1e-12)
-    shorter = found
   }
 }
 
@@ -413,23 +431,122 @@ test "the promised times are the true ones, for rejecting routes whose timers we
   expect after < before
 }
 
-// The first route's wait stops growing once every call is answered or rejected, so only the second
-// can end its search.
-test "a poor fit whose calls all end isn't searched out to a huge timer" {
-  huge = Timer { tenths: 90_000_000_000 }
-  rejecting = Route {
-    name: "a",
-    timer: huge,
-    delays: List.filled(60, Delay { ms: 1000 }) + List.filled(30, Delay { ms: 2000 }),
-    rejections: List.filled(each(1, 10, 30, 100), Delay { ms: 300 }),
+// ---- Poor fits ----
+
+// A route that fits well, but for up to 40 slow answers. They may be at the timer, or past it.
+fn route_with_slow_answers(edit rng: random.Rng) -> Route {
+  var route = route_with([100, 400, 1500][rng.below(3)] + rng.below(100), 60 + rng.below(100))
+  start = [5000 + rng.below(8000), 100 * route.timer.tenths][rng.below(2)]
+  (width, unit) = ([1, 300, 3000][rng.below(3)], [1, 100][rng.below(2)])
+  for _ in 0..=rng.below([8, 40][rng.below(2)]) {
+    route.delays.push(Delay { ms: (start + rng.below(width)).round_up(unit) })
   }
 
-  backup = Route { ..route_with(each(100..110), 300), failures: 0 }
-  limits = Limits { ..settings.limits, max: huge }
-  expect tune([rejecting, backup], Settings { ..settings, limits }).timers[0].tenths < 600
+  route
 }
 
-test "of two equally fast timers, the shorter is chosen for a route that rejects calls too" {
+// The records of calls that had these delays, where the first ones had a timer of `short_ms`.
+fn pooled_route(with_short: [Int], short_ms: Int, with_long: [Int]) -> Route {
+  Route {
+    name: "a",
+    timer: Timer { tenths: 200 },
+    delays: (with_short.filter(ms => ms <= short_ms) + with_long).map(ms => Delay { ms }),
+    timeouts: List.filled(with_short.count(ms => ms > short_ms), Delay { ms: short_ms }),
+  }
+}
+
+test "a route with a few slow answers is judged as the plain version says" (seed: Int) {
+  var rng = random.new(seed)
+  var route = route_with_slow_answers(edit rng)
+  if rng.chance(0.5) { add_timed_failures(edit route, edit rng) }
+  expect_as_plain(route, 1)
+}
+
+test "no shorter timer drops far more recorded answers than it's forecast to" (seed: Int) {
+  var rng = random.new(seed)
+  route = route_with_slow_answers(edit rng)
+  model = model_of(route, settings)
+  longest = Timer { tenths: plain.cutoff_ms(route).ceil_div(100) }
+  for tenths in 1..route.timer.tenths {
+    dropped = route.delays.count(delay => 100 * tenths < delay.ms <= 100 * route.timer.tenths)
+    loss = model.attempt(longest).answered - model.attempt(Timer { tenths }).answered
+    expect dropped < 5 or F64(dropped) / F64(route.record_count()) <= 5.0 * loss + 1e-9
+  }
+}
+
+test "a route with a few records from a long timer is judged as the plain version says" (
+  seed: Int,
+) {
+  var rng = random.new(seed)
+  many = around(100 + rng.below(500), 3000.0, 0.4)
+  few = around(3 + rng.below(60), 2000.0 + 4000.0 * rng.float(), 0.1 + 0.5 * rng.float())
+  var route = pooled_route(many, (2000 + rng.below(2000)).round_up([1, 100][rng.below(2)]), few)
+  if rng.chance(0.3) { add_timed_failures(edit route, edit rng) }
+  expect_as_plain(route, 1)
+}
+
+test "a right curve is kept, however few of its records had a long timer" (seed: Int) {
+  var rng = random.new(seed)
+  (median_ms, spread) = (2000.0 + 2000.0 * rng.float(), 0.2 + 0.3 * rng.float())
+  many = around(300 + rng.below(1500), median_ms, spread)
+  few = around(rng.below([15, 100][rng.below(2)]), median_ms, spread)
+  route = pooled_route(many, many[many.size / 4 + rng.below(many.size / 2)], few)
+  expect model_of(route, settings).basis is :fitted(_)
+}
+
+// ---- Ties, and what mustn't settle them ----
+
+// A poor fit whose calls are all answered or rejected within 1s, so a longer timer costs it
+// nothing.
+fn quick_route(rejections: Size) -> Route {
+  Route {
+    name: "a",
+    timer: Timer { tenths: 120 },
+    delays: List.filled(60, Delay { ms: 1000 }) + List.filled(40, Delay { ms: 300 }),
+    rejections: List.filled(rejections, Delay { ms: 300 }),
+  }
+}
+
+// A route whose counts and times are so round that its timers often tie.
+fn round_route(edit rng: random.Rng) -> Route {
+  var route = Route { name: "a", timer: Timer { tenths: 80 }, failures: 60 * rng.below(2) }
+  for _ in 0..=rng.below(3) {
+    route.delays += List.filled(60 * (1 + rng.below(3)), Delay { ms: 1000 * (1 + rng.below(7)) })
+  }
+
+  route.rejections = List.filled(60 * rng.below(2), Delay { ms: 500 * rng.below(3) })
+  route
+}
+
+// A route that fits well enough, and fails half its calls.
+fn unreliable_route(edit rng: random.Rng) -> Route {
+  median_ms = 1000.0 + 4000.0 * rng.float()
+  delays = around(30, median_ms, 0.2 + 0.6 * rng.float()).map(ms => Delay { ms })
+  Route { name: "a", timer: Timer { tenths: 120 }, delays, failures: 30 }
+}
+
+fn expect_unmoved_by_limits(routes: [Route], chosen: Settings) {
+  timers = tune(routes, chosen).timers
+  (shortest, longest) = (timers[timers.size - 1], timers[0])
+  for limits in [
+    Limits { ..chosen.limits, max: longest },
+    Limits { ..chosen.limits, min: shortest },
+    Limits { min: shortest, max: longest },
+  ] {
+    expect tune(routes, Settings { ..chosen, limits }).timers == timers
+  }
+}
+
+test "of two timers that the records make equally fast, the shorter is chosen" {
+  (quick, slow, failures) = each((33, 6, 5), (39, 13, 20))
+  delays = List.filled(quick, Delay { ms: 1000 }) + List.filled(slow, Delay { ms: 9000 })
+  tuning = tune([Route { name: "a", timer: Timer { tenths: 100 }, delays, failures }], settings)
+  longer = forecast.forecast(tuning.models, [Timer { tenths: 90 }], 10.0)
+  expect (longer.setup - tuning.after.setup).abs() < 1e-12
+  expect tuning.timers == [Timer { tenths: 10 }]
+}
+
+test "of two equally fast timers, the shorter is chosen for a route that rejects calls" {
   count = each(20..60)
   route = Route {
     name: "a",
@@ -476,30 +593,6 @@ test "of two equally fast timers, the shorter is chosen above a backup that answ
   expect tuning.timers == [Timer { tenths: 10 }, Timer { tenths: 10 }]
 }
 
-test "with rejections, a maximum past the bound on growth isn't searched" {
-  route = Route {
-    name: "a",
-    timer: Timer { tenths: 60 },
-    delays: [Delay { ms: 100_000_000 }],
-    rejections: List.filled(99, Delay { ms: 300 }),
-  }
-
-  limits = Limits { ..settings.limits, max: Timer { tenths: 90_000_000_000 } }
-  expect tune([route], Settings { ..settings, limits }) == tune([route], settings)
-}
-
-// Up to four routes of any kind.
-fn any_network(edit rng: random.Rng) -> List<Route> {
-  var routes = List<Route>()
-  for _ in 0..=rng.below(4) {
-    var route = if rng.chance(0.7) { clustered_route(edit rng) } else { odd_route(edit rng) }
-    if rng.chance(0.5) { add_timed_failures(edit route, edit rng) }
-    routes.push(route)
-  }
-
-  routes
-}
-
 test "the same records in any order give the same tuning, to the last bit" (seed: Int) {
   var rng = random.new(seed)
   routes = any_network(edit rng)
@@ -513,115 +606,6 @@ test "the same records in any order give the same tuning, to the last bit" (seed
   chosen = Settings { ..settings, min_records: [0, 30][rng.below(2)] }
   expect (some(tune(shuffled, chosen)) catch _ { none })
     == (some(tune(routes, chosen)) catch _ { none })
-}
-
-test "no curve is forecast to answer every call, so a longer timer always costs time" (seed: Int) {
-  var rng = random.new(seed)
-  for route in any_network(edit rng) {
-    model = model_of(route, Settings { ..settings, min_records: 1 })
-    curve = model.curve() else continue
-    expect curve.answer_chance(1e30) < 1.0
-
-    // Up to its reach, a poor fit may show that every call has ended.
-    (long, longer) = (Timer { tenths: 1_000_000 }, Timer { tenths: 2_000_000 })
-    if model.basis is :poorly_fitted(_, tally) and tally.within(long).ended.share == 1.0 {
-      continue
-    }
-
-    // At least one record is still waiting, and at least one such call in that many goes silent.
-    least_wait = (longer.seconds() - long.seconds()) / F64(route.record_count() + 1).powi(2)
-    expect model.attempt(longer).wait - model.attempt(long).wait > least_wait
-  }
-}
-
-// A route that fits well, but for up to 40 slow answers. They may be at the timer, or past it.
-fn route_with_slow_answers(edit rng: random.Rng) -> Route {
-  var route = route_with([100, 400, 1500][rng.below(3)] + rng.below(100), 60 + rng.below(100))
-  start = [5000 + rng.below(8000), 100 * route.timer.tenths][rng.below(2)]
-  (width, unit) = ([1, 300, 3000][rng.below(3)], [1, 100][rng.below(2)])
-  for _ in 0..=rng.below([8, 40][rng.below(2)]) {
-    route.delays.push(Delay { ms: (start + rng.below(width)).round_up(unit) })
-  }
-
-  route
-}
-
-test "a route with a few slow answers is judged as the plain version says" (seed: Int) {
-  var rng = random.new(seed)
-  var route = route_with_slow_answers(edit rng)
-  if rng.chance(0.5) { add_timed_failures(edit route, edit rng) }
-  expect_as_plain(route, 1)
-}
-
-test "no shorter timer drops far more recorded answers than it's forecast to" (seed: Int) {
-  var rng = random.new(seed)
-  route = route_with_slow_answers(edit rng)
-  model = model_of(route, settings)
-  longest = Timer { tenths: plain.cutoff_ms(route).ceil_div(100) }
-  for tenths in 1..route.timer.tenths {
-    dropped = route.delays.count(delay => 100 * tenths < delay.ms <= 100 * route.timer.tenths)
-    loss = model.attempt(longest).answered - model.attempt(Timer { tenths }).answered
-    expect dropped < 5 or F64(dropped) / F64(route.record_count()) <= 5.0 * loss + 1e-9
-  }
-}
-
-// The records of calls that had these delays, where the first ones had a timer of `short_ms`.
-fn pooled_route(with_short: [Int], short_ms: Int, with_long: [Int]) -> Route {
-  Route {
-    name: "a",
-    timer: Timer { tenths: 200 },
-    delays: (with_short.filter(ms => ms <= short_ms) + with_long).map(ms => Delay { ms }),
-    timeouts: List.filled(with_short.count(ms => ms > short_ms), Delay { ms: short_ms }),
-  }
-}
-
-test "a right curve is kept, however few of its records had a long timer" (seed: Int) {
-  var rng = random.new(seed)
-  (median_ms, spread) = (2000.0 + 2000.0 * rng.float(), 0.2 + 0.3 * rng.float())
-  many = around(300 + rng.below(1500), median_ms, spread)
-  few = around(rng.below([15, 100][rng.below(2)]), median_ms, spread)
-  route = pooled_route(many, many[many.size / 4 + rng.below(many.size / 2)], few)
-  expect model_of(route, settings).basis is :fitted(_)
-}
-
-test "a route with a few records from a long timer is judged as the plain version says" (
-  seed: Int,
-) {
-  var rng = random.new(seed)
-  many = around(100 + rng.below(500), 3000.0, 0.4)
-  few = around(3 + rng.below(60), 2000.0 + 4000.0 * rng.float(), 0.1 + 0.5 * rng.float())
-  var route = pooled_route(many, (2000 + rng.below(2000)).round_up([1, 100][rng.below(2)]), few)
-  if rng.chance(0.3) { add_timed_failures(edit route, edit rng) }
-  expect_as_plain(route, 1)
-}
-
-// A poor fit whose calls are all answered or rejected within 1s, so a longer timer costs it
-// nothing.
-fn quick_route(rejections: Size) -> Route {
-  Route {
-    name: "a",
-    timer: Timer { tenths: 120 },
-    delays: List.filled(60, Delay { ms: 1000 }) + List.filled(40, Delay { ms: 300 }),
-    rejections: List.filled(rejections, Delay { ms: 300 }),
-  }
-}
-
-// A route whose counts and times are so round that its timers often tie.
-fn round_route(edit rng: random.Rng) -> Route {
-  var route = Route { name: "a", timer: Timer { tenths: 80 }, failures: 60 * rng.below(2) }
-  for _ in 0..=rng.below(3) {
-    route.delays += List.filled(60 * (1 + rng.below(3)), Delay { ms: 1000 * (1 + rng.below(7)) })
-  }
-
-  route.rejections = List.filled(60 * rng.below(2), Delay { ms: 500 * rng.below(3) })
-  route
-}
-
-// A route that fits well enough, and fails half its calls.
-fn unreliable_route(edit rng: random.Rng) -> Route {
-  median_ms = 1000.0 + 4000.0 * rng.float()
-  delays = around(30, median_ms, 0.2 + 0.6 * rng.float()).map(ms => Delay { ms })
-  Route { name: "a", timer: Timer { tenths: 120 }, delays, failures: 30 }
 }
 
 test "limits that rule out none of the chosen timers move none, on any network" (seed: Int) {
@@ -644,14 +628,47 @@ test "limits that rule out none of the chosen timers move none, on any network" 
   }
 }
 
-fn expect_unmoved_by_limits(routes: [Route], chosen: Settings) {
-  timers = tune(routes, chosen).timers
-  (shortest, longest) = (timers[timers.size - 1], timers[0])
-  for limits in [
-    Limits { ..chosen.limits, max: longest },
-    Limits { ..chosen.limits, min: shortest },
-    Limits { min: shortest, max: longest },
-  ] {
-    expect tune(routes, Settings { ..chosen, limits }).timers == timers
+// ---- A huge maximum isn't searched to its end ----
+
+test "one wild delay in a poor fit isn't searched for, under a huge maximum" {
+  delays = List.filled(30, Delay { ms: 20_000 }) + [Delay { ms: 1_700_000_000_000 }]
+  huge = Timer { tenths: 90_000_000_000 }
+  route = Route {
+    name: "a",
+    timer: each(huge, Timer { tenths: 300 }),
+    delays,
+    failures: each(0, 5),
   }
+
+  tuning =
+    tune([route, route], Settings { ..settings, limits: Limits { ..settings.limits, max: huge } })
+  expect tuning.timers == [Timer { tenths: 200 }, Timer { tenths: 200 }]
+}
+
+// The first route's wait stops growing once every call is answered or rejected, so only the second
+// can end its search.
+test "a poor fit whose calls all end isn't searched out to a huge timer" {
+  huge = Timer { tenths: 90_000_000_000 }
+  rejecting = Route {
+    name: "a",
+    timer: huge,
+    delays: List.filled(60, Delay { ms: 1000 }) + List.filled(30, Delay { ms: 2000 }),
+    rejections: List.filled(each(1, 10, 30, 100), Delay { ms: 300 }),
+  }
+
+  backup = Route { ..route_with(each(100..110), 300), failures: 0 }
+  limits = Limits { ..settings.limits, max: huge }
+  expect tune([rejecting, backup], Settings { ..settings, limits }).timers[0].tenths < 600
+}
+
+test "a maximum past the bound on growth changes nothing, even if the only answer is far past it" {
+  route = Route {
+    name: "a",
+    timer: Timer { tenths: 60 },
+    delays: [Delay { ms: 100_000_000 }],
+    rejections: List.filled(99, Delay { ms: 300 }),
+  }
+
+  limits = Limits { ..settings.limits, max: Timer { tenths: 90_000_000_000 } }
+  expect tune([route], Settings { ..settings, limits }) == tune([route], settings)
 }
