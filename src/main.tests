@@ -131,6 +131,20 @@ test "the report says why the new timers are slower" with scenarios {
   })
 }
 
+test "the report gives the slower timer that a maximum forces" with scenarios {
+  expected = """
+    route  records  failed  median  spread  before  after
+    north       50       5  2.002s    0.30    5.0s   2.5s
+
+    Expected setup time: 3.756s before, 7.287s after
+    Dials that no route answers: 10.00% before, 30.41% after
+    The current timers are faster, but break the limits or increase down the order.
+
+    """
+  records = records_of("north", around(45, 2000.0, 0.3), 5)
+  expect_report("north,5s\n", records, expected, "routes records --max 2.5s")
+}
+
 // ---- Options and input ----
 
 test "by default, timers are from 1s to 30s, and tuning takes 30 records" with scenarios {
@@ -189,6 +203,35 @@ test "a wrong option is rejected" with scenarios {
   })
 }
 
+test "exports may have other columns, quotes, spaces, a byte-order mark and CR LF" with scenarios {
+  var cells = List<Text>()
+  for at, ms in around(36, 2100.0, 0.3) {
+    delay = if at % 2 == 0 { " {ms}ms " } else { "{(F64(ms) / 1000.0).to_fixed(3)}s" }
+    cells.push("{delay},a,north")
+  }
+
+  cells += List.filled(4, "failed,a, north")
+  cells += around(32, 2800.0, 0.35).map(ms => "{(F64(ms) / 1000.0).to_fixed(4)}s,a,\"south east\"")
+  cells += List.filled(2, "failed ,a,south east")
+  cells += List.filled(3, "\"rejected 0.25s\",a,south east")
+  rows = List.filled_by(cells.size, id => "{id},{cells[id]},b\r\n").join("")
+  expected = """
+    route       records  failed  rejected  median  spread  before  after
+    north            40       4         0  2.100s    0.29    9.0s   4.8s
+    south east       37       5         3  2.801s    0.34    9.0s   4.8s
+
+    Expected setup time: 3.362s before, 2.987s after
+    Dials that no route answers: 1.35% before, 1.90% after
+
+    """
+  with_example(() => {
+    routes = "9000ms,\"cheap, but busy\",north\r\n9.00s,,south east\r\n"
+    write_file("routes", "timer,note,route\r\n{routes}")
+    expect run_command("routes -", input: "\u{feff}id, delay,trunk,route,trunk\r\n{rows}\r\n")
+      == CommandResult { stdout: expected }
+  })
+}
+
 test "wrong input is named, with its line" with scenarios {
   with_example(() => {
     expect run_command("routes x") == refusal(2, "\"x\": no such file or folder")
@@ -211,6 +254,15 @@ test "a rejection with no time is a bad row" with scenarios {
     outcome = run_command("routes records.csv")
     expect outcome.exit_code == 2 and outcome.stdout == ""
     expect outcome.stderr.starts_with("failover-tuner: records.csv:4: \"rejected\" isn't a delay")
+  })
+}
+
+test "a record whose route is in another case is a bad row" with scenarios {
+  with_example(() => {
+    write_file("routes", "route,timer\nnorth,12s\n")
+    write_file("records.csv", "route,delay\nnorth,2.35s\nnorth,failed\nNorth,2s\n")
+    expect run_command("routes records.csv")
+      == refusal(2, "records.csv:4: \"North\" isn't one of the routes")
   })
 }
 
@@ -309,6 +361,27 @@ test "the printed table follows the rules, for any files and options" (
   })
 }
 
+test "a route with no records keeps its timer, which bounds the route above it" with scenarios {
+  expected = """
+    route  records  failed  median  spread  before  after
+    north       20       2  1.800s    0.29   12.0s   6.0s
+    new          0       0       -       -    6.0s   6.0s  kept: fewer than 1 record
+    south       20       2  2.400s    0.29    8.0s   5.1s
+
+    Expected setup time: 3.934s before, 3.304s after
+    Dials that no route answers: 1.00% before, 1.04% after
+
+    """
+  records = records_of("north", around(18, 1800.0, 0.3), 2)
+    + records_of("south", around(18, 2400.0, 0.3), 2)
+  expect_report(
+    "north,12s\nnew,6s\nsouth,8s\n",
+    records,
+    expected,
+    "routes records --min-records 1",
+  )
+}
+
 test "no timers are printed if the kept ones break a rule" with scenarios {
   preface = "no timers meet the rules: with too few records,"
   with_example(() => {
@@ -332,6 +405,23 @@ test "a refusal names the routes at fault, wherever they are" with scenarios {
     expect run_command("routes - --min-records 1", input: records) == refusal(
       1,
       "{preface} \"b\" has to keep 3.0s, and below it \"d\" has to keep 4.0s, which is longer",
+    )
+  })
+}
+
+test "a route with enough records doesn't get a timer if the kept ones break a rule"
+    with scenarios {
+  preface = "no timers meet the rules: with too few records,"
+  records =
+    "route,delay\n" + records_of("north", around(36, 2100.0, 0.3), 4) + records_of("sat", [2500], 1)
+  with_example(() => {
+    write_file("routes", "route,timer\nnorth,12s\nsat,4s\n")
+    expect run_command("routes - --min 5s", input: records)
+      == refusal(1, "{preface} \"sat\" has to keep 4.0s, which is outside 5.0s to 30.0s")
+    write_file("routes", "route,timer\neast,3s\nnorth,12s\nsat,4s\n")
+    expect run_command("routes -", input: "{records}east,900ms\n") == refusal(
+      1,
+      "{preface} \"east\" has to keep 3.0s, and below it \"sat\" has to keep 4.0s, which is longer",
     )
   })
 }
@@ -467,6 +557,19 @@ test "one stray answer doesn't spoil the timer" with scenarios {
 
     """
   records = records_of("north", around(160, 3000.0, 0.4)[..80] + [8000], 80)
+  expect_report("north,3s\n", records, expected)
+}
+
+test "one stray answer doesn't hide that a timer is extrapolated" with scenarios {
+  expected = """
+    route  records  failed  median  spread  before  after
+    north      261      89  2.581s    0.35    3.0s   6.0s  extrapolated: longer than all but 1 recorded delay
+
+    Expected setup time: 9.038s before, 3.146s after
+    Dials that no route answers: 34.48% before, 2.65% after
+
+    """
+  records = records_of("north", around(260, 2600.0, 0.35)[..171] + [9000], 89)
   expect_report("north,3s\n", records, expected)
 }
 
@@ -1010,4 +1113,19 @@ test "current timers that break the limits or the order change, for any gain" wi
     expect usual.exit_code == 0
     expect run_command("routes records {limits} --min-gain 60s") == usual
   })
+}
+
+test "timers that increase down the order change, to save less than the minimum" with scenarios {
+  expected = """
+    route  records  failed  median  spread  before  after
+    north       50       5  2.006s    0.30    4.5s   3.9s
+    south       50       5  2.005s    0.30    4.6s   3.9s
+
+    Expected setup time: 2.691s before, 2.665s after
+    Dials that no route answers: 1.00% before, 1.19% after
+
+    """
+  delays = around(45, 2000.0, 0.3)
+  records = records_of("north", delays, 5) + records_of("south", delays, 5)
+  expect_report("north,4.5s\nsouth,4.6s\n", records, expected, "routes records --min-gain 1s")
 }
