@@ -1,57 +1,60 @@
 import math
 import random
-
-// Draws the records that a network with this timer would keep of a route.
-fn draw(truth: Fit, calls: Size, timer: F64, seed: Int) -> (List<Delay>, Size) {
-  var rng = random.new(seed), delays = List<Delay>()
-  for _ in 0..calls {
-    seconds = (truth.log_median + truth.spread * rng.normal()).exp()
-    if rng.chance(truth.answer_share) and seconds <= timer {
-      delays.push(Delay { ms: (seconds * 1000.0).round().to_int() else panic("it's small") })
-    }
-  }
-
-  failures = calls - delays.size
-  (delays, failures)
-}
-
-// The likelihood as a textbook gives it, one record at a time.
-fn plain_log_likelihood(model: Fit, delays: [Delay], failures: Size, timer: F64) -> F64 {
-  in_time = 0.5 * (1.0 + ((timer.ln() - model.log_median) / model.spread / 2.0.sqrt()).erf())
-  of_failure = (1.0 - model.answer_share * in_time).ln()  // This can be minus infinity.
-  (if failures == 0 { 0.0 } else { F64(failures) * of_failure }) + delays.sum(delay => {
-    z = (delay.seconds().ln() - model.log_median) / model.spread
-    (model.answer_share / (delay.seconds() * model.spread)).ln() - z * z / 2.0
-  })
-}
+import ./lognormal
+import ./routes { Route }
+import ./timer { Timer }
 
 const typical = Fit { answer_share: 0.9, log_median: 1.0, spread: 0.5 }
 
-test "with no failures, the fit is the mean and deviation of the logarithms" {
-  found = fit([Delay { ms: 1000 }, Delay { ms: 4000 }], 0, 5.0)
-  expect found.answer_share == 1.0
-  expect (found.median() - 2.0).abs() < 1e-12 and (found.spread - 2.0.ln()).abs() < 1e-12
+// Draws the records that a network would keep of the typical route. From a random number under 1,
+// `give_up` says after how many milliseconds a call is given up on, if the timer lets it go on.
+fn draw(calls: Size, tenths: Int, seed: Int, give_up: fn(F64) -> Int = never_gives_up) -> Route {
+  var rng = random.new(seed), route = Route { name: "a", timer: Timer { tenths } }
+  for _ in 0..calls {
+    ms = lognormal.draw_ms(edit rng, 1000.0 * typical.median(), typical.spread)
+    limit = min(give_up(rng.float()), 100 * tenths)
+    if rng.chance(typical.answer_share) and ms <= limit {
+      route.delays.push(Delay { ms })
+    } else if limit < 100 * tenths {
+      route.timeouts.push(Delay { ms: limit })
+    } else {
+      route.failures += 1
+    }
+  }
+
+  route
 }
 
-test "it recovers a route, even from records that a short timer cut off" {
-  timer = each(4.0, 30.0)
-  (delays, failures) = draw(typical, 50_000, timer, 1)
-  found = fit(delays, failures, timer)
+fn never_gives_up(_luck: F64) -> Int { Int.max_value() }
+
+fn fit_of(route: Route) -> Fit {
+  fit(route.delays, route.failures, route.timer.seconds(), times.counted(route.timeouts))
+}
+
+fn expect_typical(found: Fit) {
   expect (found.answer_share - 0.9).abs() < 0.02
   expect (found.log_median - 1.0).abs() < 0.02 and (found.spread - 0.5).abs() < 0.01
 }
 
-test "delays past the timer show that the failures were held that long too" {
-  (delays, failures) = draw(typical, 5000, 30.0, 2)
-  expect (fit(delays, failures, 2.0).answer_share - 0.9).abs() < 0.02
+// The likelihood as a textbook gives it, one record at a time. Each timeout is a failure with a
+// timer of its own.
+fn plain_log_likelihood(model: Fit, route: Route) -> F64 {
+  silences = List.filled(route.failures, route.timer.seconds())
+    + route.timeouts.map(timeout => timeout.seconds())
+  silences.sum(seconds => {
+    in_time = 0.5 * (1.0 + ((seconds.ln() - model.log_median) / model.spread / 2.0.sqrt()).erf())
+    (1.0 - model.answer_share * in_time).ln()  // This can be minus infinity.
+  })
+    + route.delays.sum(delay => {
+      z = (delay.seconds().ln() - model.log_median) / model.spread
+      (model.answer_share / (delay.seconds() * model.spread)).ln() - z * z / 2.0
+    })
 }
 
-test "no model on a grid, or close by, is likelier than the fit" {
-  timer = each(2.0, 3.0, 6.0)
-  (delays, failures) = draw(typical, 80, timer, each(0..4))
-  found = fit(delays, failures, timer)
-  highest = plain_log_likelihood(found, delays, failures, timer)
-  for stride in [0.001, 0.2] {
+fn expect_none_likelier(route: Route) {
+  found = fit_of(route)
+  highest = plain_log_likelihood(found, route)
+  for stride in [0.00001, 0.001, 0.2] {
     for a in -4..=4 {
       for b in -4..=4 {
         for c in -4..=4 {
@@ -61,11 +64,45 @@ test "no model on a grid, or close by, is likelier than the fit" {
             spread: found.spread * (stride * F64(c)).exp(),
           }
 
-          expect plain_log_likelihood(other, delays, failures, timer) <= highest + 1e-9
+          expect plain_log_likelihood(other, route) <= highest + 1e-9
         }
       }
     }
   }
+}
+
+test "with no failures, the fit is the mean and deviation of the logarithms" {
+  found = fit([Delay { ms: 1000 }, Delay { ms: 4000 }], 0, 5.0)
+  expect found.answer_share == 1.0
+  expect (found.median() - 2.0).abs() < 1e-12 and (found.spread - 2.0.ln()).abs() < 1e-12
+}
+
+test "it recovers a route, even from records that a short timer cut off" {
+  expect_typical(fit_of(draw(50_000, each(40, 300), 1)))
+}
+
+test "it recovers a route from records that span a change of timer, or whose callers gave up" {
+  is_change = each(true, false)
+  expect_typical(fit_of(draw(50_000, 90, 3, luck => {
+    if not is_change { return (12_000.0 * luck).to_int() else panic("it's small") }
+    if luck < 0.8 { 2500 } else { 9000 }
+  })))
+}
+
+test "delays past the timer show that the failures were held that long too" {
+  route = Route { ..draw(5000, 300, 2), timer: Timer { tenths: 20 } }
+  expect (fit_of(route).answer_share - 0.9).abs() < 0.02
+}
+
+test "no model on a grid, or close by, is likelier than the fit" {
+  expect_none_likelier(draw(80, each(20, 30, 60), each(0..4)))
+}
+
+test "with early timeouts, no model on a grid, or close by, is likelier than the fit" {
+  range = each(2.0, 2000.0, 12_000.0)
+  expect_none_likelier(draw(80, each(30, 90), each(0..4), luck => {
+    1999 + ((range * luck).to_int() else panic("it's small"))
+  }))
 }
 
 test "Newton's method converges for any cutoff and any rate of failure" {
@@ -183,80 +220,6 @@ test "one or two late answers move the cutoff if the curve has no others" {
   instants = List.filled(each(0, 500), Delay { ms: 100 })
   expect cutoff_of(instants + [Delay { ms: 4000 }], 3.0) == 4.0
   expect cutoff_of(instants + [Delay { ms: 4000 }, Delay { ms: 3500 }], 3.0) == 4.0
-}
-
-// Draws the records of calls that are each given up on at a time from `give_up`, or else at the
-// timer. Returns the delays, the bare failures and the early timeouts.
-fn draw_impatient(
-  calls: Size,
-  timer_ms: Int,
-  seed: Int,
-  give_up: fn(F64) -> Int,
-) -> (List<Delay>, Size, List<Delay>) {
-  var rng = random.new(seed), delays = List<Delay>(), early = List<Delay>()
-  for _ in 0..calls {
-    seconds = (typical.log_median + typical.spread * rng.normal()).exp()
-    ms = (seconds * 1000.0).round().to_int() else panic("it's small")
-    limit = min(give_up(rng.float()), timer_ms)
-    if rng.chance(typical.answer_share) and ms <= limit {
-      delays.push(Delay { ms })
-    } else if limit < timer_ms {
-      early.push(Delay { ms: limit })
-    }
-  }
-
-  failures = calls - delays.size - early.size
-  (delays, failures, early)
-}
-
-test "it recovers a route from records that span a change of timer, or whose callers gave up" {
-  is_change = each(true, false)
-  (delays, failures, early) = draw_impatient(50_000, 9000, 3, luck => {
-    if not is_change { return (12_000.0 * luck).to_int() else panic("it's small") }
-    if luck < 0.8 { 2500 } else { 9000 }
-  })
-
-  found = fit(delays, failures, 9.0, times.counted(early))
-  expect (found.answer_share - 0.9).abs() < 0.02
-  expect (found.log_median - 1.0).abs() < 0.02 and (found.spread - 0.5).abs() < 0.01
-}
-
-test "with early timeouts, no model on a grid, or close by, is likelier than the fit" {
-  (timer_ms, range) = (each(3000, 9000), each(2.0, 2000.0, 12_000.0))
-  (delays, failures, early) = draw_impatient(80, timer_ms, each(0..4), luck => {
-    1999 + ((range * luck).to_int() else panic("it's small"))
-  })
-
-  timer = F64(timer_ms) / 1000.0
-  found = fit(delays, failures, timer, times.counted(early))
-  highest = plain_log_likelihood_with(found, delays, failures, timer, early)
-  for stride in [0.00001, 0.001, 0.2] {
-    for a in -4..=4 {
-      for b in -4..=4 {
-        for c in -4..=4 {
-          other = Fit {
-            answer_share: min(found.answer_share * (stride * F64(a)).exp(), 1.0),
-            log_median: found.log_median + stride * F64(b),
-            spread: found.spread * (stride * F64(c)).exp(),
-          }
-
-          expect plain_log_likelihood_with(other, delays, failures, timer, early) <= highest + 1e-9
-        }
-      }
-    }
-  }
-}
-
-// Each early timeout is a failure with a timer of its own.
-fn plain_log_likelihood_with(
-  model: Fit,
-  delays: [Delay],
-  failures: Size,
-  timer: F64,
-  early: [Delay],
-) -> F64 {
-  plain_log_likelihood(model, delays, failures, timer)
-    + early.sum(timeout => plain_log_likelihood(model, [], 1, timeout.seconds()))
 }
 
 test "with silences of one length, the likelihood and its derivatives are the formula's" {

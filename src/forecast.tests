@@ -1,4 +1,5 @@
 import random
+import ./lognormal
 
 test "a route without a fit repeats its records, and one more failure" {
   model = Model.recorded([Delay { ms: 1000 }, Delay { ms: 4000 }, Delay { ms: 4001 }], 0)
@@ -37,7 +38,7 @@ fn place_call(edit rng: random.Rng, routes: [Fit], timers: [Timer], redial: F64)
   var elapsed = 0.0
   loop {
     for at, route in routes {
-      seconds = (route.log_median + route.spread * rng.normal()).exp()
+      seconds = lognormal.draw(edit rng, route.median(), route.spread)
       if rng.chance(route.answer_share) and seconds <= timers[at].seconds() {
         return elapsed + seconds
       }

@@ -2,7 +2,7 @@
 // several groups use is at the top.
 import random
 import server/scenarios { CommandResult, run_command, write_file }
-import ./quantiles { around }
+import ./lognormal { around }
 
 const example_routes: [u8] = embed "../examples/routes.csv"
 const example_records: [u8] = embed "../examples/records.csv"
@@ -533,7 +533,7 @@ test "one answer past the timer doesn't change how thousands of failures are rea
   // A timer of 3s cuts off half the calls of a route whose median is 3s.
   var rng = random.new(1), records = "route,delay\n"
   for _ in 0..10_000 {
-    ms = (3000.0 * (0.4 * rng.normal()).exp()).to_int() else panic("it's small")
+    ms = lognormal.draw_ms(edit rng, 3000.0, 0.4)
     records += if rng.chance(0.9) and ms <= 3000 { "a,{ms}ms\n" } else { "a,failed\n" }
   }
 

@@ -2,8 +2,8 @@
 import random
 import ./exhaustive
 import ./forecast { Attempt }
+import ./lognormal { around }
 import ./plain
-import ./quantiles { around }
 
 const settings = Settings {
   limits: Limits { min: Timer { tenths: 10 }, max: Timer { tenths: 300 } },
@@ -16,7 +16,7 @@ const settings = Settings {
 fn route_with(calls: Size, tenths: Int) -> Route {
   var rng = random.new(calls), route = Route { name: "a", timer: Timer { tenths } }
   for _ in 0..calls {
-    ms = (3000.0 * (0.3 * rng.normal()).exp()).round().to_int() else panic("it's small")
+    ms = lognormal.draw_ms(edit rng, 3000.0, 0.3)
     if rng.chance(0.9) and ms <= 100 * tenths {
       route.delays.push(Delay { ms })
     } else {
@@ -34,8 +34,7 @@ fn odd_route(edit rng: random.Rng) -> Route {
   spread = [0.0, 0.05, 0.3, 1.5][rng.below(4)]
   var delays = List<Delay>()
   for _ in 0..[0, 1, 2, 5, 40][rng.below(5)] {
-    ms = (median_ms * (spread * rng.normal()).exp()).to_int() else panic("it's small")
-    delays.push(Delay { ms })
+    delays.push(Delay { ms: lognormal.draw_ms(edit rng, median_ms, spread) })
   }
 
   failures = [0, 0, 1, 3, 50, 5000][rng.below(6)]
@@ -50,7 +49,7 @@ fn clustered_route(edit rng: random.Rng) -> Route {
   for _ in 0..=rng.below(3) {
     (median_ms, spread) = (10.0.pow(1.8 + 2.0 * rng.float()), 0.5 * rng.float())
     for _ in 0..=rng.below(calls) {
-      ms = (median_ms * (spread * rng.normal()).exp()).to_int() else panic("it's small")
+      ms = lognormal.draw_ms(edit rng, median_ms, spread)
       route.delays.push(Delay { ms: ms.round_up(unit) })
     }
   }
@@ -390,7 +389,7 @@ test "however long the timer, rejected calls aren't answered and don't wait for 
 fn congested_call(edit rng: random.Rng) -> (Int?, Bool) {
   is_rejected = rng.chance(0.25)
   median_ms = if is_rejected { 300.0 } else { 2500.0 }
-  ms = (median_ms * (0.4 * rng.normal()).exp()).to_int() else panic("it's small")
+  ms = lognormal.draw_ms(edit rng, median_ms, 0.4)
   if is_rejected or rng.chance(0.95) { (some(ms), not is_rejected) } else { (none, false) }
 }
 
