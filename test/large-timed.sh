@@ -11,16 +11,23 @@ awk 'BEGIN {
   for (route = 0; route < 200; route++) print "r" route ",20s"
 }' > routes.csv
 
-awk 'BEGIN {
-  srand(1)
+# Chance can make a true curve a poor fit, so the records mustn't depend on which awk draws them. In
+# place of rand(), this has the Park-Miller generator, whose products are exact in a double.
+awk 'function uniform() {
+  state = state * 48271 % 2147483647
+  return state / 2147483647
+}
+BEGIN {
+  state = 1
   print "route,delay"
   for (i = 0; i < 1000000; i++) {
     route = i % 200
-    normal = sqrt(-2 * log(1 - rand())) * cos(6.283185307 * rand())
+    radius = sqrt(-2 * log(uniform()))
+    normal = radius * cos(6.283185307 * uniform())
     delay = (2 + route % 3) * exp(0.4 * normal)
-    limit = rand() < 0.5 ? 2.99 + 0.02 * rand() : 1 + 24 * rand()
-    if (int(i / 200) % 4 == 0) printf "r%d,rejected %.3fs\n", route, 0.1 + 0.4 * rand()
-    else if (rand() < 0.1 || delay > limit) printf "r%d,timeout %.3fs\n", route, limit
+    limit = uniform() < 0.5 ? 2.99 + 0.02 * uniform() : 1 + 24 * uniform()
+    if (int(i / 200) % 4 == 0) printf "r%d,rejected %.3fs\n", route, 0.1 + 0.4 * uniform()
+    else if (uniform() < 0.1 || delay > limit) printf "r%d,timeout %.3fs\n", route, limit
     else printf "r%d,%.3fs\n", route, delay
   }
   for (i = 0; i < 200000; i++) {
@@ -43,7 +50,9 @@ awk '
   /^r[0-9]+ / {
     ratio = $5 / (2 + substr($1, 2) % 3)
     check($2 == 5000 && $4 == 1250 && 0.95 < ratio && ratio < 1.05, "wrong count or median")
-    check($0 !~ /poor fit/, "a good fit is called poor")
+
+    # Chance gives r111 five answers past 7.3s, which weigh seven times what its curve expects.
+    check(($0 ~ /poor fit/) == ($1 == "r111"), "the fit is misjudged")
   }
   /^full / { check($3 == 200000 && $4 == 200000 && $0 ~ /never answered$/, "not all rejected") }
   /^split / { check($0 ~ /poor fit: tuned from its records$/, "not a poor fit") }
