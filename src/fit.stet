@@ -10,73 +10,64 @@
 // recorded.
 import extra/dual { Elementary }
 import ./answers { Answers }
-import ./delay { Delay }
 import ./newton
-import ./times { Time }
+import ./records { Records }
 
 // The first three describe the calls that aren't answered instantly. `log_median` and `spread` are
-// the mean and the deviation of the delay's logarithm, in seconds.
+// the mean and the deviation of the delay's logarithm, in seconds. `answer_share` is capped.
 pub data Fit { answer_share: F64, log_median: F64, spread: F64, instant: Answers = Answers {} }
 
-// A route's bare failures, and the timeouts that count as such. Each of those is a Size.
-pub type FailureCount = Int where 0 <= it <= 1 << 57
+pub fn fit(records: Records) -> Fit {
+  found = estimate(records)
+  Fit {
+    answer_share: min(found.answer_share, max_answer_share(records.curve_count())),
+    log_median: found.log_median,
+    spread: found.spread,
+    instant: Answers.among(records.instant_answers(), F64(records.unrejected_count())),
+  }
+}
 
-// No timer is shorter than this, so an instant answer is always in time.
-pub fn is_instant(delay: Delay) -> Bool { delay.ms <= 100 }
+// No number of records shows that a route answers every call, and a curve that did would make any
+// wait free. So a curve that's fitted to n records answers at most n calls in n + 1.
+fn max_answer_share(records: Int) -> F64 { F64(records) / (F64(records) + 1.0) }
+
+// The likeliest curve. Its share isn't capped yet, so nothing can be forecast from it.
+pub data Estimate { answer_share: F64, log_median: F64, spread: F64 }
 
 // Equal delays would fit a spread of zero. With this floor on the sum of squared deviations, one
 // delay gives a spread of 0.5, and the spread narrows as more of them agree.
 const min_squared_deviations = 0.25
 
-// `early` has the timeouts before the cutoff. Any others are among the `failures`.
-pub fn fit(delays: [Delay], failures: FailureCount, timer: F64, early: [Time] = []) -> Fit {
-  require not delays.all(is_instant)
+pub fn estimate(records: Records) -> Estimate {
+  require not records.curve_answers().is_empty()
 
   // An answer past the cutoff counts as the failure that it would have been for other calls.
-  cutoff = cutoff_of(delays, timer)
-  instants = delays.filter(is_instant)
-  logs = delays
-    .filter(delay => not is_instant(delay) and delay.seconds() <= cutoff)
-    .map(delay => delay.seconds().ln())
-  unanswered = F64(failures) + F64(delays.size - instants.size - logs.size)
+  answers = records.curve_answers()
+  in_time = answers.partition_point(answer => answer.seconds() <= records.cutoff)
+  logs = answers[..in_time].map(answer => answer.seconds().ln())
+  unanswered = F64(records.silent_to_cutoff) + F64(answers.size - in_time)
   count = F64(logs.size)
   mean = logs.sum() / count
   deviation = (max(logs.sum(log => (log - mean).powi(2)), min_squared_deviations) / count).sqrt()
 
   // A timeout of no length says nothing, and has no logarithm.
-  timeouts = early.filter(time => time.delay.ms > 0).map(time => Silence {
+  timeouts = records.early_timeouts.filter(time => time.delay.ms > 0).map(time => Silence {
     until: (time.delay.seconds().ln() - mean) / deviation,
     weight: time.count / count,
   })
 
   sample = Sample {
-    cutoff: (cutoff.ln() - mean) / deviation,
+    cutoff: (records.cutoff.ln() - mean) / deviation,
     failures: unanswered / count,
     timeouts,
   }
 
   best = sample.likeliest() else did_not_converge()
-  Fit {
+  Estimate {
     answer_share: sample.answer_share(best),
     log_median: mean + deviation * best.x,
     spread: deviation * best.y.exp(),
-    instant: Answers.among(instants, F64(delays.size + failures) + times.total(early)),
   }
-}
-
-// How many of a route's longest delays are too few to say how its other calls were treated.
-pub fn max_strays(answers: Size) -> Size { answers / 100 }
-
-// Fewer delays than this past the timer are strays too, unless the curve has no others.
-const min_late_delays = 3
-
-// The seconds that the route's failures were held for. That's `timer`, unless too many delays are
-// longer to be strays, which shows that the records were made with a longer one.
-pub fn cutoff_of(delays: [Delay], timer: F64) -> F64 {
-  late = delays.filter(delay => delay.seconds() > timer).sorted_by(delay => -delay.ms)
-  in_curve = delays.count(delay => not is_instant(delay))
-  if late.size < min(min_late_delays, in_curve) { return timer }
-  late.get(max_strays(in_curve))?.seconds() else timer
 }
 
 // This has a name so that a claim can allow this one panic and no other.
@@ -204,12 +195,6 @@ fn likeliest_share<T: Elementary>(found: [Chance<T>]) -> F64 {
 }
 
 fn normal_cdf<T: Elementary>(z: T) -> T { 0.5 * (-z * 0.5.sqrt()).erfc() }
-
-// No number of records shows that a route answers every call, and a curve that did would make any
-// wait free. So a curve that's fitted to n `records` answers at most n calls in n + 1.
-pub fn Fit.capped(take self, records: Int) -> Fit {
-  Fit { ..self, answer_share: min(@answer_share, F64(records) / (F64(records) + 1.0)) }
-}
 
 pub fn Fit.median(self) -> F64 { @log_median.exp() }
 

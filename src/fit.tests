@@ -1,7 +1,9 @@
 import math
 import random
+import ./delay { Delay }
 import ./lognormal
 import ./routes { Route }
+import ./samples { records_of }
 import ./timer { Timer }
 
 const typical = Fit { answer_share: 0.9, log_median: 1.0, spread: 0.5 }
@@ -27,18 +29,20 @@ fn draw(calls: Size, tenths: Int, seed: Int, give_up: fn(F64) -> Int = never_giv
 
 fn never_gives_up(_luck: F64) -> Int { Int.max_value() }
 
-fn fit_of(route: Route) -> Fit {
-  fit(route.delays, route.failures, route.timer.seconds(), times.counted(route.timeouts))
+// The estimates are compared too, since the cap could hide a difference in their shares.
+fn expect_same_fit(first: Records, second: Records) {
+  expect estimate(first) == estimate(second) and fit(first) == fit(second)
 }
 
-fn expect_typical(found: Fit) {
+fn expect_typical(route: Route) {
+  found = fit(Records(route))
   expect (found.answer_share - 0.9).abs() < 0.02
   expect (found.log_median - 1.0).abs() < 0.02 and (found.spread - 0.5).abs() < 0.01
 }
 
 // The likelihood as a textbook gives it, one record at a time. Each timeout is a failure with a
 // timer of its own.
-fn plain_log_likelihood(model: Fit, route: Route) -> F64 {
+fn plain_log_likelihood(model: Estimate, route: Route) -> F64 {
   silences = List.filled(route.failures, route.timer.seconds())
     + route.timeouts.map(timeout => timeout.seconds())
   silences.sum(seconds => {
@@ -52,13 +56,13 @@ fn plain_log_likelihood(model: Fit, route: Route) -> F64 {
 }
 
 fn expect_none_likelier(route: Route) {
-  found = fit_of(route)
+  found = estimate(Records(route))
   highest = plain_log_likelihood(found, route)
   for stride in [0.00001, 0.001, 0.2] {
     for a in -4..=4 {
       for b in -4..=4 {
         for c in -4..=4 {
-          other = Fit {
+          other = Estimate {
             answer_share: min(found.answer_share * (stride * F64(a)).exp(), 1.0),
             log_median: found.log_median + stride * F64(b),
             spread: found.spread * (stride * F64(c)).exp(),
@@ -72,26 +76,27 @@ fn expect_none_likelier(route: Route) {
 }
 
 test "with no failures, the fit is the mean and deviation of the logarithms" {
-  found = fit([Delay { ms: 1000 }, Delay { ms: 4000 }], 0, 5.0)
-  expect found.answer_share == 1.0
+  records = records_of([1000, 4000], 0, 50)
+  found = fit(records)
+  expect estimate(records).answer_share == 1.0 and found.answer_share == 2.0 / 3.0
   expect (found.median() - 2.0).abs() < 1e-12 and (found.spread - 2.0.ln()).abs() < 1e-12
 }
 
 test "it recovers a route, even from records that a short timer cut off" {
-  expect_typical(fit_of(draw(50_000, each(40, 300), 1)))
+  expect_typical(draw(50_000, each(40, 300), 1))
 }
 
 test "it recovers a route from records that span a change of timer, or whose callers gave up" {
   is_change = each(true, false)
-  expect_typical(fit_of(draw(50_000, 90, 3, luck => {
+  expect_typical(draw(50_000, 90, 3, luck => {
     if not is_change { return (12_000.0 * luck).to_int() else panic("it's small") }
     if luck < 0.8 { 2500 } else { 9000 }
-  })))
+  }))
 }
 
 test "delays past the timer show that the failures were held that long too" {
   route = Route { ..draw(5000, 300, 2), timer: Timer { tenths: 20 } }
-  expect (fit_of(route).answer_share - 0.9).abs() < 0.02
+  expect (fit(Records(route)).answer_share - 0.9).abs() < 0.02
 }
 
 test "no model on a grid, or close by, is likelier than the fit" {
@@ -121,17 +126,18 @@ test "any records give chances and waits that make sense" (
   failures: u32,
   tenths: u16,
 ) {
-  if is_instant(first) and rest.all(is_instant) { return }  // Such a route isn't fitted.
+  answers = ([first] + rest).map(delay => delay.ms)
+  if answers.all(ms => ms <= 100) { return }  // Such a route isn't fitted.
   timer = (F64(tenths) + 1.0) / 10.0
-  found = fit([first] + rest, failures, timer)
+  found = fit(records_of(answers, failures, Int(tenths) + 1))
   expect 0.0 <= found.answer_chance(timer) <= 1.0
   expect 0.0 < found.mean_wait(timer) <= timer * (1.0 + 1e-12)
 }
 
 test "equal delays can be fitted, beside delays of zero too" {
-  expect (fit(List.filled(100, Delay { ms: 2000 }), 10, 8.0).median() - 2.0).abs() < 1e-9
-  zeros = List.filled(99, Delay { ms: 0 })
-  expect (fit(zeros + [Delay { ms: 2000 }], 0, 8.0).answer_chance(0.1) - 0.99).abs() < 1e-9
+  expect (fit(records_of(List.filled(100, 2000), 10, 80)).median() - 2.0).abs() < 1e-9
+  zeros = List.filled(99, 0)
+  expect (fit(records_of(zeros + [2000], 0, 80)).answer_chance(0.1) - 0.99).abs() < 1e-9
 }
 
 test "the mean wait is the area under the chance of still waiting" {
@@ -147,7 +153,7 @@ test "the mean wait is the area under the chance of still waiting" {
 // Each of these used to panic, since the line search found nothing higher just short of the top.
 test "a route that almost never answers can be fitted" {
   (ms, failures) = each((5882, 1286), (5915, 8172), (5930, 25_519))
-  found = fit([Delay { ms }], failures, 10.0)
+  found = fit(records_of([ms], failures, 100))
   expect found.answer_share > 0.99
   expect (found.answer_chance(10.0) * F64(failures + 1) - 1.0).abs() < 1e-3
 }
@@ -171,19 +177,19 @@ test "Newton's method converges where the likeliest share is just about all call
 }
 
 test "the curve leaves out a delay of up to 100 ms, and no longer one" {
-  found = fit([Delay { ms: each(0, 50, 100) }, Delay { ms: 101 }], 0, 8.0)
+  found = fit(records_of([each(0, 50, 100), 101], 0, 80))
   expect (found.median() - 0.101).abs() < 1e-12 and found.instant.share == 0.5
 }
 
 test "equal delays get a spread of 0.5 over the square root of their number" {
   (answers, spread) = each((1, 0.5), (4, 0.25), (100, 0.05))
-  expect (fit(List.filled(answers, Delay { ms: 2000 }), 0, 8.0).spread - spread).abs() < 1e-12
+  expect (fit(records_of(List.filled(answers, 2000), 0, 80)).spread - spread).abs() < 1e-12
 }
 
 test "up to one answer in a hundred may be past the timer, and counts as a failure" {
-  in_time = List.filled_by(198, at => Delay { ms: 1030 + 10 * at })
-  late = List.filled(2, Delay { ms: each(3001, Int.max_value()) })
-  expect fit(in_time + late, 50, 3.0) == fit(in_time, 52, 3.0)
+  in_time = List.filled_by(198, at => 1030 + 10 * at)
+  late = List.filled(2, each(3001, Int.max_value()))
+  expect_same_fit(records_of(in_time + late, 50, 30), records_of(in_time, 52, 30))
 }
 
 test "one or two answers past the timer are only failures, beside any that came in time" (
@@ -192,34 +198,30 @@ test "one or two answers past the timer are only failures, beside any that came 
   failures: u8,
   lateness: (u32, u32?),
 ) {
-  in_time = [Delay { ms: 101 + Int(first) % 2900 }] + rest.map(ms => Delay { ms: ms % 3001 })
-  var late: List<Delay> = [Delay { ms: 3001 + Int(lateness.0) }]
-  if lateness.1 is some(ms) { late.push(Delay { ms: 3001 + Int(ms) }) }
-  expect fit(in_time + late, failures, 3.0) == fit(in_time, failures + late.size, 3.0)
+  in_time = [101 + Int(first) % 2900] + rest.map(ms => Int(ms) % 3001)
+  var late: List<Int> = [3001 + Int(lateness.0)]
+  if lateness.1 is some(ms) { late.push(3001 + Int(ms)) }
+  expect_same_fit(
+    records_of(in_time + late, failures, 30),
+    records_of(in_time, failures + late.size, 30),
+  )
 }
 
-test "more answers past the timer than that move the cutoff, but only as far as they go" {
-  delays = List.filled_by(198, at => Delay { ms: 1030 + 10 * at })
-  strays = [Delay { ms: 20_000 }, Delay { ms: 9000 }]
-  expect fit(strays + delays, 50, each(0.1, 2.0, 2.9)) == fit(delays, 52, 3.0)
+test "over one answer in a hundred past the timer moves the cutoff, but only as far as they go" {
+  delays = List.filled_by(198, at => 1030 + 10 * at)
+  strays = [20_000, 9000]
+  expect_same_fit(records_of(strays + delays, 50, each(1, 20, 29)), records_of(delays, 52, 30))
 
   // With 300 answers, three can be strays, and with 299 only two.
-  (more, three) = (delays + delays[..99], strays[..] + [Delay { ms: 8000 }])
-  expect fit(three + more, 50, 3.0) == fit(more, 53, 3.0)
-  expect fit(three + more[1..], 50, 3.0) == fit(three[2..] + more[1..], 52, 8.0)
+  (more, three) = (delays + delays[..99], strays[..] + [8000])
+  expect_same_fit(records_of(three + more, 50, 30), records_of(more, 53, 30))
+  expect_same_fit(records_of(three + more[1..], 50, 30), records_of(three[2..] + more[1..], 52, 80))
 }
 
 test "instant answers don't count toward the hundred that allow a stray" {
-  late = List.filled(3, Delay { ms: 9000 })
-  delays = List.filled_by(96, at => Delay { ms: 1030 + 10 * at }) + late
-  found = fit(List.filled(500, Delay { ms: 100 }) + delays, 50, 3.0)
-  expect Fit { ..found, instant: Answers {} } == fit(delays, 50, 9.0)
-}
-
-test "one or two late answers move the cutoff if the curve has no others" {
-  instants = List.filled(each(0, 500), Delay { ms: 100 })
-  expect cutoff_of(instants + [Delay { ms: 4000 }], 3.0) == 4.0
-  expect cutoff_of(instants + [Delay { ms: 4000 }, Delay { ms: 3500 }], 3.0) == 4.0
+  delays = List.filled_by(96, at => 1030 + 10 * at) + List.filled(3, 9000)
+  expect estimate(records_of(List.filled(500, 100) + delays, 50, 30))
+    == estimate(records_of(delays, 50, 90))
 }
 
 test "with silences of one length, the likelihood and its derivatives are the formula's" {
@@ -255,8 +257,7 @@ test "Newton's method converges for any early timeouts" (seed: Int) {
 fn any_weight(edit rng: random.Rng) -> F64 { 10.0.pow(18.0 * rng.float() - 9.0) }
 
 test "a timeout of no length is a record, but says nothing about the curve" {
-  delays = [Delay { ms: 50 }, Delay { ms: 1000 }, Delay { ms: 1500 }, Delay { ms: 2500 }]
-  found = fit(delays, 1, 3.0, times.counted(List.filled(3, Delay { ms: 0 })))
-  expect found.instant.share == 0.125
-  expect Fit { ..found, instant: Answers {} } == fit(delays[1..], 1, 3.0)
+  records = records_of([50, 1000, 1500, 2500], 1, 30, timeouts: [0, 0, 0])
+  expect fit(records).instant.share == 0.125
+  expect estimate(records) == estimate(records_of([1000, 1500, 2500], 1, 30))
 }

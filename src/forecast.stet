@@ -1,7 +1,8 @@
 // Predicts how long calls take to set up with a given set of timers.
 import ./answers { Answers }
 import ./delay { Delay }
-import ./fit { FailureCount, Fit }
+import ./fit { Fit }
+import ./records { Records }
 import ./rejections { Rejections }
 import ./tally { Tally }
 import ./timer { Timer }
@@ -14,31 +15,26 @@ pub data Model { basis: Basis, rejections: Rejections = Rejections.among([], 1) 
 pub type Basis =
   | fitted(Fit)
   | poorly_fitted(Fit, Tally)
-  | recorded(delays: List<Delay>, failures: FailureCount)
+  | recorded(answers: List<Delay>, unrejected: Int)
   | instant(Answers)  // As `recorded`, but added up just once, since every timer gets them all.
 
 pub fn Model.fitted(curve: Fit) -> Model { Model { basis: :fitted(curve) } }
 
-pub fn Model.recorded(delays: [Delay], failures: FailureCount, rejections: [Delay] = []) -> Model {
-  Model.repeating(:recorded(delays, failures), delays.size + failures, rejections)
+pub fn Model.recorded(records: Records) -> Model {
+  Model.repeating(:recorded(records.answers, records.unrejected_count()), records)
 }
 
-pub fn Model.all_instant(
-  delays: [Delay],
-  failures: FailureCount,
-  rejections: [Delay] = [],
-) -> Model {
-  others = delays.size + failures
-  Model.repeating(:instant(repeated(delays, others)), others, rejections)
+pub fn Model.all_instant(records: Records) -> Model {
+  Model.repeating(:instant(repeated(records.answers, records.unrejected_count())), records)
 }
 
 // One more failure is counted, so that a few lucky records don't make a route look perfect, and a
 // route with no records isn't relied on at all.
 fn repeated(in_time: [Delay], records: Int) -> Answers { Answers.among(in_time, F64(records + 1)) }
 
-// The basis repeats `others` records, and that one more failure.
-fn Model.repeating(take basis: Basis, others: Int, rejections: [Delay]) -> Model {
-  Model { basis, rejections: Rejections.among(rejections, rejections.size + others + 1) }
+// The basis repeats the records, and that one more failure.
+fn Model.repeating(take basis: Basis, records: Records) -> Model {
+  Model { basis, rejections: Rejections.among(records.rejections, records.count + 1) }
 }
 
 pub fn Model.curve(self) -> Fit? {
@@ -63,9 +59,9 @@ pub fn Model.attempt(self, timer: Timer) -> Attempt {
       if limit <= tally.reach or within.ended.share == 1.0 { return attempt }
       attempt.plus(1.0 - within.ended.share, @after(curve, tally.reach, limit))
     }
-    :recorded(delays, failures) => {
-      in_time = delays.filter(delay => delay.seconds() <= limit)
-      @with_rejections(Attempt.of(repeated(in_time, delays.size + failures), limit), limit)
+    :recorded(answers, unrejected) => {
+      in_time = answers.filter(answer => answer.seconds() <= limit)
+      @with_rejections(Attempt.of(repeated(in_time, unrejected), limit), limit)
     }
     :instant(in_time) => @with_rejections(Attempt.of(in_time, limit), limit)
   }

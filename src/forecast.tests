@@ -1,35 +1,33 @@
 import random
 import ./lognormal
+import ./samples { records_of }
 
 test "a route without a fit repeats its records, and one more failure" {
-  model = Model.recorded([Delay { ms: 1000 }, Delay { ms: 4000 }, Delay { ms: 4001 }], 0)
+  model = Model.recorded(records_of([1000, 4000, 4001], 0, 50))
   expect model.attempt(Timer { tenths: 40 }) == Attempt { answered: 0.5, wait: 3.25 }
 }
 
 test "a route whose answers are all instant is forecast as a kept route is" {
-  delays = [Delay { ms: 0 }, Delay { ms: 35 }, Delay { ms: 100 }]
-  (failures, timer) = (each(0, 7), Timer { tenths: each(1, 2, 300) })
-  rejections = List.filled(each(0, 3), Delay { ms: 150 })
-  expect Model.all_instant(delays, failures, rejections).attempt(timer)
-    == Model.recorded(delays, failures, rejections).attempt(timer)
+  records = records_of([0, 35, 100], each(0, 7), 50, rejections: List.filled(each(0, 3), 150))
+  timer = Timer { tenths: each(1, 2, 300) }
+  expect Model.all_instant(records).attempt(timer) == Model.recorded(records).attempt(timer)
 }
 
 test "a rejection costs its own time or the timer, whichever is shorter" {
-  rejections = [Delay { ms: 9000 }, Delay { ms: 250 }, Delay { ms: 250 }, Delay { ms: 4000 }]
-  model = Model.recorded([Delay { ms: 1500 }], 2, rejections)
+  model = Model.recorded(records_of([1500], 2, 50, rejections: [9000, 250, 250, 4000]))
   expect model.attempt(Timer { tenths: 40 }) == Attempt { answered: 0.125, wait: 22.0 / 8.0 }
   expect model.attempt(Timer { tenths: 100 }) == Attempt { answered: 0.125, wait: 45.0 / 8.0 }
 }
 
 test "a call that no route answers is dialed again" {
   // Half the dials take 1s and are answered. The others take 4s, and a pause of 10s.
-  model = Model.recorded([Delay { ms: 1000 }], 0)
+  model = Model.recorded(records_of([1000], 0, 50))
   expect forecast([model], [Timer { tenths: 40 }], 10.0)
     == Forecast { setup: 15.0, unanswered: 0.5 }
 }
 
 test "dropping every call isn't fast" {
-  expect forecast([Model.recorded([], each(0, 50))], [Timer { tenths: 1 }], 0.0)
+  expect forecast([Model.recorded(records_of([], each(0, 50), 50))], [Timer { tenths: 1 }], 0.0)
     == Forecast { setup: F64.infinity(), unanswered: 1.0 }
 }
 

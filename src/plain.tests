@@ -2,8 +2,8 @@
 // curve of the records that are neither instant nor rejected.
 import ./fit { Fit }
 import ./forecast { Attempt }
+import ./records { Records }
 import ./routes { Route }
-import ./times
 
 type Kind = answer | rejection | failure | early_timeout
 
@@ -120,9 +120,15 @@ fn curve_of(route: Route) -> Fit {
   early = route.timeouts.filter(timeout => timeout.ms < cutoff)
   failures = route.failures + route.timeouts.count(timeout => timeout.ms >= cutoff)
   delays = route.delays.filter(delay => delay.ms > 100)
-  likeliest = fit.fit(delays, failures, route.timer.seconds(), times.counted(early))
+  given = Records(Route { name: route.name, timer: route.timer, delays, failures, timeouts: early })
+  expect given.cutoff == F64(cutoff) / 1000.0 and given.silent_to_cutoff == failures
+  likeliest = fit.estimate(given)
   records = F64(delays.size + failures + early.size)
-  Fit { ..likeliest, answer_share: min(likeliest.answer_share, records / (records + 1.0)) }
+  Fit {
+    answer_share: min(likeliest.answer_share, records / (records + 1.0)),
+    log_median: likeliest.log_median,
+    spread: likeliest.spread,
+  }
 }
 
 // This is only for timers up to the reach, by which all shorter silences weigh nothing.

@@ -10,6 +10,8 @@ data Step { seconds: F64 = 0.0, count: F64 = 0.0, total: F64 = 0.0 }
 pub type Rejections { steps: List<Step>, count: F64, calls: F64 }
 
 pub fn Rejections.among(rejections: [Delay], calls: Int) -> Rejections {
+  proved require times.are_in_order(rejections)
+
   var steps = List<Step>(), count = 0.0, total = 0.0
   for time in times.counted(rejections) {
     count += time.count

@@ -1,7 +1,7 @@
 // Words the results for the engineer.
 import unicode
-import ./fit
 import ./forecast { Model }
+import ./records
 import ./routes { Route, all_records, failed_records, has_rejections }
 import ./timer { Conflict, Timer }
 import ./tune { Settings, Tuning }
@@ -148,7 +148,7 @@ fn extrapolation(route: Route, new_timer: Timer) -> Text? {
   claim if result is some(text) { not text.ends_with("records") }
 
   as_long = route.delays.count(delay => delay.ms / 100 >= new_timer.tenths)
-  if new_timer.tenths <= route.timer.tenths or as_long > fit.max_strays(route.delays.size) {
+  if new_timer.tenths <= route.timer.tenths or as_long > records.max_strays(route.delays.size) {
     return none
   }
 

@@ -1,5 +1,7 @@
 import ./delay { Delay }
+import ./fit
 import ./forecast { Forecast }
+import ./records { Records }
 import ./tally { Tally }
 import ./timer { Limits }
 
@@ -14,7 +16,7 @@ fn remark_for(delays: [Int], failures: Size, new_tenths: Int) -> Text? {
 
   limits = Limits { min: Timer { tenths: 1 }, max: Timer { tenths: 300 } }
   settings = Settings { limits, min_records: 2, redial: Delay { ms: 0 } }
-  remark(route, Model.recorded(route.delays, failures), Timer { tenths: new_tenths }, settings)
+  remark(route, Model.recorded(Records(route)), Timer { tenths: new_tenths }, settings)
 }
 
 const extrapolated = "extrapolated: longer than any recorded delay"
@@ -46,10 +48,7 @@ test "a route that's kept or never answered isn't called extrapolated" {
 
 test "a poor fit is remarked on, after any extrapolation" {
   route = Route { name: "a", timer: Timer { tenths: 40 }, delays: [Delay { ms: 1000 }] }
-  model = Model {
-    basis: :poorly_fitted(fit.fit(route.delays, 0, 4.0), Tally(route.delays, 0, 4.0)),
-  }
-
+  model = Model { basis: :poorly_fitted(fit.fit(Records(route)), Tally(Records(route))) }
   limits = Limits { min: Timer { tenths: 1 }, max: Timer { tenths: 300 } }
   settings = Settings { limits, min_records: 1, redial: Delay { ms: 0 } }
   expect remark(route, model, Timer { tenths: 40 }, settings) == "poor fit: tuned from its records"

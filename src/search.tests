@@ -1,6 +1,6 @@
-import ./delay { Delay }
 import ./exhaustive
 import ./fit { Fit }
+import ./samples
 
 type Digit = Int where 0 <= it <= 9
 
@@ -8,16 +8,17 @@ type Digit = Int where 0 <= it <= 9
 data SmallRoute { share: Digit, median: Digit, spread: Digit, kept: Digit? }
 
 fn SmallRoute.model(self) -> Model {
-  if @share == 0 { return Model.recorded([], 40) }
-  if @kept is not none {
-    return Model.recorded([Delay { ms: 100 * @median }], @spread)
-  }
-
+  if @share == 0 { return repeating([], 40) }
+  if @kept is not none { return repeating([100 * @median], @spread) }
   fitted(F64(@share + 1) / 10.0, F64(@median + 1) / 8.0, F64(@spread + 1) / 10.0)
 }
 
 fn fitted(answer_share: F64, median: F64, spread: F64) -> Model {
   Model.fitted(Fit { answer_share, log_median: median.ln(), spread })
+}
+
+fn repeating(answers: [Int], failures: Size) -> Model {
+  Model.recorded(samples.records_of(answers, failures, 50))
 }
 
 fn between(low: Int, high: Int) -> Limits {
@@ -73,7 +74,7 @@ test "a lone route isn't cut short, even if redialing is free" {
 }
 
 test "routes that never answer get the shortest timers" {
-  dead = Model.recorded([], 40)
+  dead = repeating([], 40)
   expect without_bounds([dead, dead], [none, none], between(10, 300), 10.0)
     == [Timer { tenths: 10 }, Timer { tenths: 10 }]
 }
@@ -85,17 +86,17 @@ test "a huge maximum changes nothing, and isn't searched to its end" {
 }
 
 test "a backup that's almost never reached isn't left at the maximum" {
-  models = [fitted(1.0, 2.0, 0.1), Model.recorded([], 40)]
+  models = [fitted(1.0, 2.0, 0.1), repeating([], 40)]
   found = without_bounds(models, [none, none], between(10, 300), each(0.0, 10.0))
   expect found[0].tenths < 50 and found[1].tenths == 10
 }
 
 test "no allowed timers are faster, where almost no call is answered in time" {
-  expect_best([fitted(0.2, 0.5, 0.1), Model.recorded([], 40)], [none, none], 1, 2, 0.0)
+  expect_best([fitted(0.2, 0.5, 0.1), repeating([], 40)], [none, none], 1, 2, 0.0)
 }
 
 test "of two timers that set up calls equally fast, the shorter is chosen" {
-  models = [Model.recorded([Delay { ms: 500 }, Delay { ms: 1500 }], 1)]
+  models = [repeating([500, 1500], 1)]
   expect forecast.forecast(models, [Timer { tenths: each(5, 15) }], 0.25).setup == 2.75
   expect without_bounds(models, [none], between(1, 30), 0.25) == [Timer { tenths: 5 }]
   expect without_bounds(models, [none], between(1, 30), 0.26) == [Timer { tenths: 15 }]

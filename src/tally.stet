@@ -1,10 +1,9 @@
 // A route's weighted records up to their reach, added up by the tenth of a second, so that trying a
 // timer doesn't mean going through them all again.
 import ./answers { Answers }
-import ./delay { Delay }
-import ./fit { FailureCount, Fit }
+import ./fit { Fit }
+import ./records { Records }
 import ./timer { Timer }
-import ./times { Time }
 import ./weights { Weights }
 
 // Equal delays can give a gap of exactly the limit, and rounding mustn't put that over it.
@@ -41,19 +40,11 @@ fn Sums.add(edit self, other: Sums) {
   @seconds += other.seconds
 }
 
-// `early` has the timeouts before the cutoff. Any others are among the `failures`.
-pub fn Tally.new(
-  delays: [Delay],
-  failures: FailureCount,
-  cutoff: F64,
-  rejections: [Delay] = [],
-  early: [Time] = [],
-) -> Tally {
-  weights = Weights(delays, failures, cutoff, rejections, early)
-  records = F64(delays.size + failures + rejections.size) + times.total(early)
-  var by_tenth = Map<Int, Sums>(), unended = records
+pub fn Tally.new(records: Records) -> Tally {
+  weights = Weights(records)
+  var by_tenth = Map<Int, Sums>(), unended = F64(records.count)
   for tenth in weights.rises() { by_tenth[tenth] = Sums {} }
-  for (ends, is_answer) in [(delays, true), (rejections, false)] {
+  for (ends, is_answer) in [(records.answers[..], true), (records.rejections[..], false)] {
     for time in ends {
       if time.seconds() > weights.reach { continue }
       weight = weights.of(time)
@@ -64,8 +55,8 @@ pub fn Tally.new(
     }
   }
 
-  // The weights add up to `records`, but only this sum leaves a share of exactly zero waiting when
-  // no record is.
+  // The weights add up to the count of records, but only this sum leaves a share of exactly zero
+  // waiting when no record is.
   tenths = by_tenth.entry_list().sorted_by(entry => entry.key)
   var total = 0.0
   for entry in tenths { total += entry.value.ended }
@@ -80,7 +71,7 @@ pub fn Tally.new(
     steps.push(Step { tenths: F64(entry.key), within, answers: sums.answers, weight })
   }
 
-  Tally { steps, records, reach: weights.reach }
+  Tally { steps, records: F64(records.count), reach: weights.reach }
 }
 
 // What came within both the timer and the reach.

@@ -4,7 +4,13 @@ import ./delay { Delay }
 
 pub data Time { delay: Delay, count: F64 }
 
+pub spec fn are_in_order(delays: [Delay]) -> Bool {
+  every at in 1..delays.size { delays[at - 1].ms <= delays[at].ms }
+}
+
 pub fn shortest_first(delays: [Delay]) -> List<Delay> {
+  claim are_in_order(result)
+
   var sorted = copy delays
   sorted.sort_by_int(delay => delay.ms)
   sorted
@@ -15,11 +21,11 @@ pub proof fn sorting_forgets_the_order(delays: [Delay], other: [Delay]) {
   claim identical(shortest_first(delays), shortest_first(other))
 }
 
-// Returns each different delay once, shortest first.
+// Returns each different delay once.
 pub fn counted(delays: [Delay]) -> List<Time> {
-  shortest_first(delays)
-    .chunks_by(delay => delay.ms)
-    .map(run => Time { delay: run[0], count: F64(run.size) })
+  proved require are_in_order(delays)
+
+  delays.chunks_by(delay => delay.ms).map(run => Time { delay: run[0], count: F64(run.size) })
 }
 
 // How many records have these times.

@@ -2,6 +2,7 @@
 import ./delay { Delay }
 import ./fit
 import ./forecast { Forecast, Model }
+import ./records { Records }
 import ./rejections { Rejections }
 import ./routes { Route, all_records }
 import ./search
@@ -110,37 +111,20 @@ pub proof fn order_leaves_the_model(route: Route, other: Route, settings: Settin
 }
 
 fn model_of(route: Route, settings: Settings) -> Model {
-  // A sum of floats depends on their order, and its last bit can settle a timer.
-  sorted = Route {
-    ..route,
-    delays: times.shortest_first(route.delays),
-    rejections: times.shortest_first(route.rejections),
-    timeouts: times.shortest_first(route.timeouts),
-  }
-
-  model_of_sorted(sorted, settings)
-}
-
-fn model_of_sorted(route: Route, settings: Settings) -> Model {
-  failures = route.failures + route.timeouts.size
-  if keeps_timer(route, settings) or route.delays.is_empty() {
-    Model.recorded(route.delays, failures, route.rejections)
-  } else if route.delays.all(fit.is_instant) {
-    Model.all_instant(route.delays, failures, route.rejections)
+  records = Records(route)
+  if keeps_timer(route, settings) or records.answers.is_empty() {
+    Model.recorded(records)
+  } else if records.curve_answers().is_empty() {
+    Model.all_instant(records)
   } else {
-    fitted_model(route)
+    fitted_model(records)
   }
 }
 
-fn fitted_model(route: Route) -> Model {
-  cutoff = fit.cutoff_of(route.delays, route.timer.seconds())
-  early = route.timeouts.filter(timeout => timeout.seconds() < cutoff)
-  failures = route.failures + route.timeouts.size - early.size
-  early_times = times.counted(early)
-  fitted_records = route.delays.count(delay => not fit.is_instant(delay)) + failures + early.size
-  curve = fit.fit(route.delays, failures, route.timer.seconds(), early_times).capped(fitted_records)
-  rejections = Rejections.among(route.rejections, route.record_count())
-  tally = Tally(route.delays, failures, cutoff, route.rejections, early_times)
+fn fitted_model(records: Records) -> Model {
+  curve = fit.fit(records)
+  rejections = Rejections.among(records.rejections, records.count)
+  tally = Tally(records)
   is_poor = tally.contradicts(curve, rejections.other_share())
   Model { basis: if is_poor { :poorly_fitted(curve, tally) } else { :fitted(curve) }, rejections }
 }

@@ -157,23 +157,24 @@ test "no allowed timers are better, going by the fit of each route's own records
 
   var models = List<Model>(), kept = List<Timer?>()
   for route in routes {
-    delays = route.delays.sorted_by(delay => delay.ms)
+    (delays, records) = (route.delays, Records(route))
     has_enough = delays.size + route.failures >= min_records
     kept.push(if has_enough { none } else { some(route.timer) })
     if has_enough and delays.any(delay => delay.ms > 100) {
-      var curve = fit.fit(delays, route.failures, F64(route.timer.tenths) / 10.0)
-      records = F64(delays.count(delay => delay.ms > 100) + route.failures)
-      curve.answer_share = min(curve.answer_share, records / (records + 1.0))
-      tally = Tally(delays, route.failures, F64(plain.cutoff_ms(route)) / 1000.0)
+      expect records.cutoff == F64(plain.cutoff_ms(route)) / 1000.0
+      (curve, tally) = (fit.fit(records), Tally(records))
+      in_curve = F64(delays.count(delay => delay.ms > 100) + route.failures)
+      expect curve.answer_share
+        == min(fit.estimate(records).answer_share, in_curve / (in_curve + 1.0))
       is_poor = plain.is_poor_fit(route)
       models.push(Model {
         basis: if is_poor { :poorly_fitted(curve, tally) } else { :fitted(curve) },
         rejections: Rejections.among([], route.record_count()),
       })
     } else if has_enough and delays.size > 0 {
-      models.push(Model.all_instant(delays, route.failures))
+      models.push(Model.all_instant(records))
     } else {
-      models.push(Model.recorded(delays, route.failures))
+      models.push(Model.recorded(records))
     }
   }
 

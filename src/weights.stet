@@ -4,7 +4,7 @@
 // parts, to the records that waited longer (the Kaplan-Meier estimate). That stops at the reach,
 // where too few of those are left to speak for it.
 import ./delay { Delay }
-import ./fit { FailureCount }
+import ./records { Records }
 import ./times { Time }
 
 // A timeout only hands on its weight if this many records outlasted it, by over this long.
@@ -16,33 +16,19 @@ const margin_ms = 100.0
 pub type Weights { handed_on: List<Time>, weights: List<F64>, pub readonly reach: F64 }
   claim @weights.size == @handed_on.size + 1
 
-// The `failures` waited until the cutoff, and `early` has the timeouts before it.
-pub fn Weights.new(
-  delays: [Delay],
-  failures: FailureCount,
-  cutoff: F64,
-  rejections: [Delay],
-  early: [Time],
-) -> Weights {
-  usable = early.partition_point(timeout => {
-    past = (F64(timeout.delay.ms) + margin_ms) / 1000.0
-    outlasting = F64(delays.count(delay => delay.seconds() > past))
-      + F64(rejections.count(rejection => rejection.seconds() > past))
-      + early.sum(other => if other.delay.seconds() > past { other.count } else { 0.0 })
-      + if cutoff > past { F64(failures) } else { 0.0 }
-    outlasting >= min_outlasting
-  })
-
-  reach = early.get(usable)?.delay.seconds() else cutoff
+pub fn Weights.new(records: Records) -> Weights {
+  early = records.early_timeouts
+  usable = early.partition_point(timeout => outlasting(records, timeout.delay) >= min_outlasting)
+  reach = early.get(usable)?.delay.seconds() else records.cutoff
   handed_on = early[..usable]
 
   // How many answers and rejections outlasted none of those times, one of them, and so on.
   var ended = List.filled(usable + 1, 0.0)
-  for delay in delays { ended[outlasted(handed_on, delay)] += 1.0 }
-  for rejection in rejections { ended[outlasted(handed_on, rejection)] += 1.0 }
+  for answer in records.answers { ended[outlasted(handed_on, answer)] += 1.0 }
+  for rejection in records.rejections { ended[outlasted(handed_on, rejection)] += 1.0 }
 
   // The records that are still waiting have all been handed the same, so they weigh the same.
-  var waiting = F64(delays.size + failures + rejections.size) + times.total(early)
+  var waiting = F64(records.count)
   var weights: List<F64> = [1.0], weight = 1.0
   for at, timeout in handed_on {
     waiting -= ended[at] + timeout.count
@@ -51,6 +37,19 @@ pub fn Weights.new(
   }
 
   Weights { handed_on, weights, reach }
+}
+
+// How many records waited longer than this timeout, by over the margin.
+fn outlasting(records: Records, timeout: Delay) -> F64 {
+  past = (F64(timeout.ms) + margin_ms) / 1000.0
+  F64(records.answers.count(answer => answer.seconds() > past))
+    + F64(records.rejections.count(rejection => rejection.seconds() > past))
+    + records.early_timeouts.sum(other => if other.delay.seconds() > past {
+      other.count
+    } else {
+      0.0
+    })
+    + if records.cutoff > past { F64(records.silent_to_cutoff) } else { 0.0 }
 }
 
 // The weight of an answer or a rejection that took this long.

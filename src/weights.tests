@@ -1,15 +1,15 @@
-fn delays_of(list: [Int]) -> List<Delay> { list.map(ms => Delay { ms }) }
+import ./samples { records_of }
 
 // The weights of a route whose cutoff is 5s.
-fn weigh(delays: [Int], failures: Size, rejections: [Int], early: [Int]) -> Weights {
-  Weights(delays_of(delays), failures, 5.0, delays_of(rejections), times.counted(delays_of(early)))
+fn weigh(answers: [Int], failures: Size, rejections: [Int], early: [Int]) -> Weights {
+  Weights(records_of(answers, failures, 50, rejections, early))
 }
 
 test "a timeout's weight goes to the records of any kind that waited strictly longer" {
   // Two timeouts share among eight records, and then one of those shares among five.
   weights = weigh([500, 1000, 1001, 3000], 3, [2000, 9000], [1000, 2000, 1000])
   expect weights.reach == 5.0
-  expect delays_of([500, 1000, 1001, 2000, 3000]).map(time => weights.of(time))
+  expect [500, 1000, 1001, 2000, 3000].map(ms => weights.of(Delay { ms }))
     == [1.0, 1.0, 1.25, 1.25, 1.5]
   expect weights.of_waiting(7.0) == 6.0
 }
