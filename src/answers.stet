@@ -1,5 +1,6 @@
 // Recorded answers, as what they contribute to a forecast.
 import ./delay { Delay }
+import ./times
 
 // Some of a route's answers: the share of its calls that they make up, and the seconds that they
 // add to its mean wait. A tally adds rejections in too, since they also end a wait.
@@ -12,3 +13,29 @@ pub fn Answers.among(delays: [Delay], calls: F64) -> Answers {
 
 // The route's mean wait, if its other calls wait for `others` seconds on average.
 pub fn Answers.mean_wait(self, others: F64) -> F64 { @wait + (1.0 - @share) * others }
+
+// A route's answers, added up so that trying a timer doesn't mean going through them all again.
+// There's a step for each time, in order.
+pub type AnswersByTime { steps: List<Step> }
+
+// The answers that came within `seconds`.
+data Step { seconds: F64, answers: Answers }
+
+pub fn AnswersByTime.among(delays: [Delay], calls: F64) -> AnswersByTime {
+  proved require times.are_in_order(delays)
+
+  var steps = List<Step>(), count = 0.0, total = 0.0
+  for run in delays.chunks_by(delay => delay.ms) {
+    count += F64(run.size)
+    for delay in run { total += delay.seconds() }
+    answers = Answers { share: count / calls, wait: total / calls }
+    steps.push(Step { seconds: run[0].seconds(), answers })
+  }
+
+  AnswersByTime { steps }
+}
+
+pub fn AnswersByTime.within(self, seconds: F64) -> Answers {
+  count = @steps.partition_point(step => step.seconds <= seconds)
+  if count == 0 { Answers {} } else { @steps[count - 1].answers }
+}

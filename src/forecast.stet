@@ -1,6 +1,5 @@
 // Predicts how long calls take to set up with a given set of timers.
-import ./answers { Answers }
-import ./delay { Delay }
+import ./answers { AnswersByTime }
 import ./fit { Fit }
 import ./records { Records }
 import ./rejections { Rejections }
@@ -12,35 +11,21 @@ pub data Model { basis: Basis, rejections: Rejections = Rejections.among([], 1) 
 
 // A route that has no fit is taken to repeat its records. A tally is of all the route's calls,
 // including those that it rejects.
-pub type Basis =
-  | fitted(Fit)
-  | poorly_fitted(Fit, Tally)
-  | recorded(answers: List<Delay>, unrejected: Int)
-  | instant(Answers)  // As `recorded`, but added up just once, since every timer gets them all.
+pub type Basis = fitted(Fit) | poorly_fitted(Fit, Tally) | recorded(AnswersByTime)
 
-pub fn Model.fitted(curve: Fit) -> Model { Model { basis: :fitted(curve) } }
-
+// The route repeats its records and one more failure, so that a few lucky records don't make it
+// look perfect, and a route with no records isn't relied on at all.
 pub fn Model.recorded(records: Records) -> Model {
-  Model.repeating(:recorded(records.answers, records.unrejected_count()), records)
-}
-
-pub fn Model.all_instant(records: Records) -> Model {
-  Model.repeating(:instant(repeated(records.answers, records.unrejected_count())), records)
-}
-
-// One more failure is counted, so that a few lucky records don't make a route look perfect, and a
-// route with no records isn't relied on at all.
-fn repeated(in_time: [Delay], records: Int) -> Answers { Answers.among(in_time, F64(records + 1)) }
-
-// The basis repeats the records, and that one more failure.
-fn Model.repeating(take basis: Basis, records: Records) -> Model {
-  Model { basis, rejections: Rejections.among(records.rejections, records.count + 1) }
+  Model {
+    basis: :recorded(AnswersByTime.among(records.answers, F64(records.unrejected_count() + 1))),
+    rejections: Rejections.among(records.rejections, records.count + 1),
+  }
 }
 
 pub fn Model.curve(self) -> Fit? {
   match @basis {
     :fitted(curve) | :poorly_fitted(curve, _) => curve
-    :recorded(_, _) | :instant(_) => none
+    :recorded(_) => none
   }
 }
 
@@ -59,11 +44,10 @@ pub fn Model.attempt(self, timer: Timer) -> Attempt {
       if limit <= tally.reach or within.ended.share == 1.0 { return attempt }
       attempt.plus(1.0 - within.ended.share, @after(curve, tally.reach, limit))
     }
-    :recorded(answers, unrejected) => {
-      in_time = answers.filter(answer => answer.seconds() <= limit)
-      @with_rejections(Attempt.of(repeated(in_time, unrejected), limit), limit)
+    :recorded(answers) => {
+      in_time = answers.within(limit)
+      @with_rejections(Attempt { answered: in_time.share, wait: in_time.mean_wait(limit) }, limit)
     }
-    :instant(in_time) => @with_rejections(Attempt.of(in_time, limit), limit)
   }
 }
 
@@ -88,11 +72,6 @@ fn Model.after(self, curve: Fit, start: F64, limit: F64) -> Attempt {
     answered: (whole.answered - first.answered) / waiting,
     wait: (whole.wait - first.wait) / waiting,
   }
-}
-
-// These answers come in time, and every other call waits for `limit` seconds.
-fn Attempt.of(in_time: Answers, limit: F64) -> Attempt {
-  Attempt { answered: in_time.share, wait: in_time.mean_wait(limit) }
 }
 
 // Adds what happens to a share of the calls.

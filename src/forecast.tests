@@ -7,12 +7,6 @@ test "a route without a fit repeats its records, and one more failure" {
   expect model.attempt(Timer { tenths: 40 }) == Attempt { answered: 0.5, wait: 3.25 }
 }
 
-test "a route whose answers are all instant is forecast as a kept route is" {
-  records = records_of([0, 35, 100], each(0, 7), 50, rejections: List.filled(each(0, 3), 150))
-  timer = Timer { tenths: each(1, 2, 300) }
-  expect Model.all_instant(records).attempt(timer) == Model.recorded(records).attempt(timer)
-}
-
 test "a rejection costs its own time or the timer, whichever is shorter" {
   model = Model.recorded(records_of([1500], 2, 50, rejections: [9000, 250, 250, 4000]))
   expect model.attempt(Timer { tenths: 40 }) == Attempt { answered: 0.125, wait: 22.0 / 8.0 }
@@ -57,6 +51,6 @@ test "the forecast matches simulated calls" {
   var rng = random.new(1), total = 0.0
   for _ in 0..200_000 { total += place_call(edit rng, routes, timers, 10.0) }
 
-  expected = forecast(routes.map(route => Model.fitted(route)), timers, 10.0).setup
+  expected = forecast(routes.map(route => Model { basis: :fitted(route) }), timers, 10.0).setup
   expect (total / 200_000.0 / expected - 1.0).abs() < 0.01
 }

@@ -14,7 +14,7 @@ fn SmallRoute.model(self) -> Model {
 }
 
 fn fitted(answer_share: F64, median: F64, spread: F64) -> Model {
-  Model.fitted(Fit { answer_share, log_median: median.ln(), spread })
+  Model { basis: :fitted(Fit { answer_share, log_median: median.ln(), spread }) }
 }
 
 fn repeating(answers: [Int], failures: Size) -> Model {

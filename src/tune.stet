@@ -112,10 +112,8 @@ pub proof fn order_leaves_the_model(route: Route, other: Route, settings: Settin
 
 fn model_of(route: Route, settings: Settings) -> Model {
   records = Records(route)
-  if keeps_timer(route, settings) or records.answers.is_empty() {
+  if keeps_timer(route, settings) or records.curve_answers().is_empty() {
     Model.recorded(records)
-  } else if records.curve_answers().is_empty() {
-    Model.all_instant(records)
   } else {
     fitted_model(records)
   }

@@ -171,8 +171,6 @@ test "no allowed timers are better, going by the fit of each route's own records
         basis: if is_poor { :poorly_fitted(curve, tally) } else { :fitted(curve) },
         rejections: Rejections.among([], route.record_count()),
       })
-    } else if has_enough and delays.size > 0 {
-      models.push(Model.all_instant(records))
     } else {
       models.push(Model.recorded(records))
     }
@@ -310,6 +308,20 @@ test "no curve is forecast to answer every call, so a longer timer always costs 
     least_wait = (longer.seconds() - long.seconds()) / F64(route.record_count() + 1).powi(2)
     expect model.attempt(longer).wait - model.attempt(long).wait > least_wait
   }
+}
+
+test "a route whose answers are all instant is forecast as a kept route is" {
+  route = Route {
+    name: "a",
+    timer: Timer { tenths: 50 },
+    delays: [Delay { ms: 0 }, Delay { ms: 35 }, Delay { ms: 100 }],
+    failures: each(0, 7),
+    rejections: List.filled(each(0, 3), Delay { ms: 150 }),
+  }
+
+  timer = Timer { tenths: each(1, 2, 300) }
+  expect model_of(route, Settings { ..settings, min_records: 1 }).attempt(timer)
+    == model_of(route, settings).attempt(timer)
 }
 
 test "instant answers, however many, only take their own share of a route's calls" (seed: Int) {
