@@ -3,7 +3,7 @@ import ./delay { Delay }
 import ./times
 
 // Some of a route's answers: the share of its calls that they make up, and the seconds that they
-// add to its mean wait. A tally adds rejections in too, since they also end a wait.
+// add to its mean wait.
 pub data Answers { share: F64 = 0.0, wait: F64 = 0.0 }
 
 pub fn Answers.among(delays: [Delay], calls: F64) -> Answers {

@@ -38,11 +38,11 @@ pub fn Model.attempt(self, timer: Timer) -> Attempt {
   match @basis {
     :fitted(curve) => @by_curve(curve, limit)
     :poorly_fitted(curve, tally) => {
-      within = tally.within(timer)
-      wait = within.ended.mean_wait(min(limit, tally.reach))
-      attempt = Attempt { answered: within.answered, wait }
-      if limit <= tally.reach or within.ended.share == 1.0 { return attempt }
-      attempt.plus(1.0 - within.ended.share, @after(curve, tally.reach, limit))
+      within = tally.within(timer.tenths)
+      wait = within.mean_wait(min(limit, tally.reach))
+      attempt = Attempt { answered: within.answered_share, wait }
+      if limit <= tally.reach or within.ended_share == 1.0 { return attempt }
+      attempt.plus(1.0 - within.ended_share, @after(curve, tally.reach, limit))
     }
     :recorded(answers) => {
       in_time = answers.within(limit)

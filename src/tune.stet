@@ -2,6 +2,7 @@
 import ./delay { Delay }
 import ./fit
 import ./forecast { Forecast, Model }
+import ./poor_fit
 import ./records { Records }
 import ./rejections { Rejections }
 import ./routes { Route, all_records }
@@ -123,6 +124,6 @@ fn fitted_model(records: Records) -> Model {
   curve = fit.fit(records)
   rejections = Rejections.among(records.rejections, records.count)
   tally = Tally(records)
-  is_poor = tally.contradicts(curve, rejections.other_share())
+  is_poor = poor_fit.contradicts(tally, curve, rejections.other_share())
   Model { basis: if is_poor { :poorly_fitted(curve, tally) } else { :fitted(curve) }, rejections }
 }

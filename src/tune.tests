@@ -300,7 +300,7 @@ test "no curve is forecast to answer every call, so a longer timer always costs 
 
     // Up to its reach, a poor fit may show that every call has ended.
     (long, longer) = (Timer { tenths: 1_000_000 }, Timer { tenths: 2_000_000 })
-    if model.basis is :poorly_fitted(_, tally) and tally.within(long).ended.share == 1.0 {
+    if model.basis is :poorly_fitted(_, tally) and tally.within(long.tenths).ended_share == 1.0 {
       continue
     }
 

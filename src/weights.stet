@@ -7,6 +7,9 @@ import ./delay { Delay }
 import ./records { Records }
 import ./times { Time }
 
+// A time in whole tenths of a second.
+pub type Tenths = Int where it >= 0
+
 // A timeout only hands on its weight if this many records outlasted it, by over this long.
 const min_outlasting = 3.0
 const margin_ms = 100.0
@@ -56,13 +59,13 @@ fn outlasting(records: Records, timeout: Delay) -> F64 {
 pub fn Weights.of(self, time: Delay) -> F64 { @weights[outlasted(@handed_on, time)] }
 
 // The weight that an answer at exactly this many tenths would have.
-pub fn Weights.at_tenth(self, tenths: Int) -> F64 {
+pub fn Weights.at_tenth(self, tenths: Tenths) -> F64 {
   @weights[@handed_on.partition_point(timeout => timeout.delay.ms / 100 < tenths)]
 }
 
 // The tenths where that's more than at the one before.
-pub fn Weights.rises(self) -> List<Int> {
-  var tenths = @handed_on.map(timeout => timeout.delay.ms / 100 + 1)
+pub fn Weights.rises(self) -> List<Tenths> {
+  var tenths: List<Tenths> = @handed_on.map(timeout => timeout.delay.ms / 100 + 1)
   tenths.dedup()
   tenths
 }
