@@ -29,6 +29,8 @@ pub fn Model.curve(self) -> Fit? {
   }
 }
 
+pub fn Model.is_poor_fit(self) -> Bool { @basis is :poorly_fitted(_, _) }
+
 // What happens to the calls that reach a route: the share that it answers, and the mean seconds
 // that they spend on it.
 pub data Attempt { answered: F64, wait: F64 }

@@ -140,7 +140,7 @@ fn remark(route: Route, model: Model, new_timer: Timer, settings: Settings) -> T
   if route.delays.is_empty() { return "never answered" }
 
   warning = extrapolation(route, new_timer)
-  if model.basis is not :poorly_fitted(_, _) { return warning }
+  if not model.is_poor_fit() { return warning }
   if warning is some(text) { "{text}; {poor_fit}" } else { poor_fit }
 }
 

@@ -37,37 +37,63 @@ pub fn best_timers(
 
   claim if fails conflict { timer.is_real(conflict, kept, limits) }
 
-  // The longest timers answer the most calls, so if any timers have a finite setup time, they do.
-  unbounded = timer.longest_timers(kept, limits)
+  unbounded = timer.longest_timers(kept, limits)  // This fails if no timers follow the rules.
   longest =
     List.filled_by(kept.size, at => Timer { tenths: min(unbounded[at].tenths, bounds[at].tenths) })
-  hasty = cheapest_dial(models, kept, bounds, limits, redial, 0.0)
-  var price = min(break_even(models, hasty, redial), break_even(models, longest, redial))
-  if price == F64.infinity() { return hasty }
+  search = Search { models, kept, bounds, limits, redial }
 
-  // A poor fit may hold one wild delay. If the timers so far are very slow, their price would send
-  // the search all the way out to it, a tenth at a time. So lower prices are tried first.
-  if models.any(model => model.basis is :poorly_fitted(_, _)) {
-    for power in 2..16 {
-      guess = 10.0.powi(power)
-      if price <= guess { break }
-      next = cheapest_dial(models, kept, bounds, limits, redial, guess)
-      price = min(price, break_even(models, next, redial))
-    }
+  // Any timers give a price to start from. The longest answer the most calls, so if any timers have
+  // a finite setup time, they do. But theirs can be huge. Those that are best when an answer earns
+  // nothing waste no wait, so they usually start far closer, and they're the choice if no route
+  // can answer.
+  impatient = search.cheapest_dial(0.0)
+  start = min(search.break_even(impatient), search.break_even(longest))
+  if start == F64.infinity() { return impatient }
+
+  // Several sets of timers may break even at the least price, and the limits can decide which is
+  // met first. Choosing at that very price gives the first of them in the order.
+  search.cheapest_dial(search.least_price(search.safe_price(start)))
+}
+
+// What stays the same from one price to the next. Each list has an item for each route.
+type Search { models: [Model], kept: [Timer?], bounds: [Timer], limits: Limits, redial: F64 }
+  claim @models.size == @kept.size
+  claim can_be_kept(@kept, @limits) and leave_room(@bounds, @kept, @limits)
+
+// Few setup times reach 10^2 seconds, so most networks need no guess. No delay reaches 10^16, so a
+// guess that high would spare the search none.
+const first_guess_power = 2
+const last_guess_power = 15
+
+// Lowers a price that some timers break even at, until it's safe to search from.
+//
+// A poor fit may hold one wild delay. If the timers so far are very slow, their price would send
+// the search all the way out to it, a tenth at a time. So this guesses low prices first, each ten
+// times the last, and stops once some timers break even within the next guess.
+fn Search.safe_price(self, start: F64) -> F64 {
+  if not @models.any(model => model.is_poor_fit()) { return start }
+  var price = start
+  for power in first_guess_power..=last_guess_power {
+    guess = 10.0.powi(power)
+    if price <= guess { break }
+    price = min(price, @break_even(@cheapest_dial(guess)))
   }
 
-  // An answer saves a whole new setup, which depends on the timers too. So this prices it just
-  // under the best so far, and chooses again until no timers break even (Dinkelbach's method).
+  price
+}
+
+// Returns the least price at which any timers break even, given one at which some do.
+//
+// An answer saves a whole new setup, which depends on the timers too. So this prices it just under
+// the best so far, and chooses again until no timers break even (Dinkelbach's method).
+fn Search.least_price(self, start: F64) -> F64 {
+  var price = start
   loop {
     decreases rank(price)
 
-    next = cheapest_dial(models, kept, bounds, limits, redial, price.nextafter(0.0))
-    next_price = break_even(models, next, redial)
-    if not (next_price < price) {
-      return cheapest_dial(models, kept, bounds, limits, redial, price)
-    }
-
-    price = next_price
+    next = @break_even(@cheapest_dial(price.nextafter(0.0)))
+    if not (next < price) { return price }
+    price = next
   }
 }
 
@@ -93,12 +119,12 @@ spec fn rank(value: F64) -> Int {
 
 // The least price of an answer at which a dial with these timers costs nothing, or infinity. That's
 // their setup time, but rounded just as `cheapest_dial` rounds its costs.
-fn break_even(models: [Model], timers: [Timer], redial: F64) -> F64 {
-  attempts = List.filled_by(models.size, at => models[at].attempt(timers[at]))
+fn Search.break_even(self, timers: [Timer]) -> F64 {
+  attempts = List.filled_by(@models.size, at => @models[at].attempt(timers[at]))
 
   // The floats from zero up are in the order of their bits.
   bits = Int(F64.infinity().bits()).partition_point(tried => {
-    var cost = redial
+    var cost = @redial
     for attempt in reverse attempts {
       cost = attempt.wait + onward_cost(attempt, F64.from_bits(u64(tried)), cost)
     }
@@ -151,41 +177,33 @@ spec fn shortest_allowed(kept: [Timer?], limits: Limits, at: Int) -> Timer {
 
 // Returns the timers that minimise the mean cost of one dial, where a dial that no route answers
 // costs `redial` seconds more, and an answer earns `price` seconds.
-fn cheapest_dial(
-  models: [Model],
-  kept: [Timer?],
-  bounds: [Timer],
-  limits: Limits,
-  redial: F64,
-  price: F64,
-) -> List<Timer> {
-  require models.size == kept.size
-  proved require can_be_kept(kept, limits) and leave_room(bounds, kept, limits)
+fn Search.cheapest_dial(self, price: F64) -> List<Timer> {
   claim never panics
-  claim follows_rules(result, kept, limits) and are_within(result, bounds)
+  claim follows_rules(result, @kept, @limits) and are_within(result, @bounds)
 
-  var choices = List.filled(kept.size, List<Choice>())
-  var below: List<Choice> = [Choice { timer: limits.min, cost: redial }]
-  for at in reverse 0..kept.size {
-    invariant every done in at..kept.size {
-      are_allowed(choices[done], kept[done], Limits { ..limits, max: bounds[done] })
+  var choices = List.filled(@kept.size, List<Choice>())
+  var below: List<Choice> = [Choice { timer: @limits.min, cost: @redial }]
+  for at in reverse 0..@kept.size {
+    invariant every done in at..@kept.size {
+      are_allowed(choices[done], @kept[done], Limits { ..@limits, max: @bounds[done] })
     }
 
-    invariant every done in at..kept.size {
-      starts_with_shortest(choices[done], shortest_allowed(kept, limits, done))
+    invariant every done in at..@kept.size {
+      starts_with_shortest(choices[done], shortest_allowed(@kept, @limits, done))
     }
 
-    invariant starts_with_shortest(below, shortest_allowed(kept, limits, at))
+    invariant starts_with_shortest(below, shortest_allowed(@kept, @limits, at))
 
-    below = route_choices(models[at], kept[at], Limits { ..limits, max: bounds[at] }, price, below)
+    below =
+      route_choices(@models[at], @kept[at], Limits { ..@limits, max: @bounds[at] }, price, below)
     choices[at] = below
   }
 
-  var timers = List<Timer>(), ceiling = limits.max
-  for at in 0..kept.size {
-    invariant follows_rules(timers, kept[..at], limits) and are_within(timers, bounds[..at])
+  var timers = List<Timer>(), ceiling = @limits.max
+  for at in 0..@kept.size {
+    invariant follows_rules(timers, @kept[..at], @limits) and are_within(timers, @bounds[..at])
     invariant every above in timers { ceiling.tenths <= above.tenths }
-    invariant shortest_allowed(kept, limits, at).tenths <= ceiling.tenths
+    invariant shortest_allowed(@kept, @limits, at).tenths <= ceiling.tenths
 
     ceiling = cheapest_within(choices[at], ceiling).timer
     timers.push(ceiling)
