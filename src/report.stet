@@ -19,15 +19,31 @@ pub fn report(routes: [Route], tuning: Tuning, settings: Settings) -> Text {
   "{listing}\n{summary(tuning)}"
 }
 
+// The table's columns, in order, but for the remark. Each one's name is its heading.
+type Column = route | records | failed | rejected | median | spread | before | after
+
+fn columns_for(routes: [Route]) -> List<Column> {
+  claim result.size == width_for(routes) and is_layout(result)
+
+  Column.all.filter(column => column != :rejected or has_rejections(routes))
+}
+
 // The figures are on the right of their columns. The name and the remark are on the left.
 fn alignments(routes: [Route]) -> List<unicode.Align> {
-  figures = if has_rejections(routes) { 7 } else { 6 }
-  [unicode.Align.left] + List.filled(figures, unicode.Align.right)
+  columns_for(routes).map(column => if column == :route { :left } else { :right })
 }
 
 // The table's columns before the remark. There's one for rejections if any route has some.
 spec fn width_for(routes: [Route]) -> Size {
   if any route in routes { route.rejections.size > 0 } { 8 } else { 7 }
+}
+
+// Whether the columns are in the places where `shows_route` looks for them.
+spec fn is_layout(columns: [Column]) -> Bool {
+  7 <= columns.size <= 8
+    and columns[..3] == [:route, :records, :failed]
+    and columns[3] == (if columns.size == 8 { :rejected } else { :median })
+    and columns[columns.size - 2..] == [:before, :after]
 }
 
 // Whether the row gives this route's name, its counts, and its timers before and after.
@@ -89,47 +105,42 @@ fn table_rows(routes: [Route], tuning: Tuning, settings: Settings) -> List<List<
       )
   }
 
-  // A route is called kept exactly if it has too few records.
-  claim every at, route in routes {
-    remarks(result[1 + at], width, "kept") == (all_records(route) < settings.min_records)
-  }
-
-  with_rejected = has_rejections(routes)
-  var headings: List<Text> = ["route", "records", "failed", "median", "spread", "before", "after"]
-  if with_rejected { headings.insert(3, "rejected") }
-
-  var rows: List<List<Text>> = [headings]
+  columns = columns_for(routes)
+  var rows: List<List<Text>> = [columns.map(column => "{column.name}")]
   for at, route in routes {
-    rows.push(route_row(route, tuning.models[at], tuning.timers[at], settings, with_rejected))
+    rows.push(route_row(columns, route, tuning.models[at], tuning.timers[at], settings))
   }
 
   rows
 }
 
 fn route_row(
+  columns: [Column],
   route: Route,
   model: Model,
   new_timer: Timer,
   settings: Settings,
-  with_rejected: Bool,
 ) -> List<Text> {
-  spec width = if with_rejected { 8 } else { 7 }
-  claim shows_route(result, width, route, new_timer)
-  claim has_right_remark(result, width, route, model, new_timer, settings.min_records)
-  claim remarks(result, width, "kept") == (all_records(route) < settings.min_records)
+  proved require is_layout(columns)
+  claim shows_route(result, columns.size, route, new_timer)
+  claim has_right_remark(result, columns.size, route, model, new_timer, settings.min_records)
 
-  var counts: List<Text> = [route.name, "{route.record_count()}", "{route.failed_count()}"]
-  if with_rejected { counts.push("{route.rejections.size}") }
-
-  timers: List<Text> = ["{route.timer}", "{new_timer}"]
-  var row = counts + fit_cells(model) + timers
+  var row = columns.map(column => cell(column, route, model, new_timer))
   if remark(route, model, new_timer, settings) is some(text) { row.push(text) }
   row
 }
 
-fn fit_cells(model: Model) -> List<Text> {
-  curve = model.curve() else return ["-", "-"]
-  [seconds(curve.median()), curve.spread.to_fixed(2)]
+fn cell(column: Column, route: Route, model: Model, new_timer: Timer) -> Text {
+  match column {
+    :route => route.name
+    :records => "{route.record_count()}"
+    :failed => "{route.failed_count()}"
+    :rejected => "{route.rejections.size}"
+    :median => model.curve().map(curve => seconds(curve.median())) else "-"
+    :spread => model.curve()?.spread.to_fixed(2) else "-"
+    :before => "{route.timer}"
+    :after => "{new_timer}"
+  }
 }
 
 fn remark(route: Route, model: Model, new_timer: Timer, settings: Settings) -> Text? {
@@ -145,6 +156,8 @@ fn remark(route: Route, model: Model, new_timer: Timer, settings: Settings) -> T
 }
 
 fn extrapolation(route: Route, new_timer: Timer) -> Text? {
+  // The remark on a poor fit does end that way, so this one alone can't be taken for both. The
+  // proof of `has_right_remark` relies on that.
   claim if result is some(text) { not text.ends_with("records") }
 
   as_long = route.delays.count(delay => delay.ms / 100 >= new_timer.tenths)

@@ -8,7 +8,7 @@ import ./rejections { Rejections }
 import ./routes { Route, all_records }
 import ./search
 import ./tally { Tally }
-import ./timer { Limits, Timer, follows_rules }
+import ./timer { Limits, Timer }
 import ./times
 
 pub data Settings { limits: Limits, min_records: Int, redial: Delay }
