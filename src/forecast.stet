@@ -47,7 +47,7 @@ pub fn Model.attempt(self, timer: Timer) -> Attempt {
       attempt.plus(1.0 - within.ended_share, @after(curve, tally.reach, limit))
     }
     :recorded(answers) => {
-      in_time = answers.within(limit)
+      in_time = answers.within(timer)
       @with_rejections(Attempt { answered: in_time.share, wait: in_time.mean_wait(limit) }, limit)
     }
   }
