@@ -1,10 +1,13 @@
 # Failover Timer Tuner
 
-Fits each route's post-dial delays from call records, and chooses the failover timers that minimise the expected time to set up a call.
+A voice switch tries its carrier routes in priority order. The time from dialing until a route answers is its *post-dial delay*. Each route has a *failover timer*, which is how long the switch waits for that answer before it tries the next route. If a timer is too short, good calls get abandoned. If it's too long, callers sit in silence.
+
+This command reads your current timers and your call records, and prints the timers that set up calls fastest on average. It changes nothing on the switch.
 
 ## Running it
-`stet build` writes the program to tmp/main.
+Build the program, and then give it a file of routes and a file of call records:
 
+    $ stet build
     $ tmp/main examples/routes.csv examples/records.csv
     route     records  failed  rejected  median  spread  before  after
     northtel      120      16         8  2.151s    0.34   12.0s   4.9s
@@ -15,79 +18,126 @@ Fits each route's post-dial delays from call records, and chooses the failover t
     Expected setup time: 3.299s before, 2.800s after
     Dials that no route answers: 0.17% before, 0.07% after
 
+The `after` column has the timers to set. Here they would save the average caller half a second.
+
+### The two files
 Both files are CSV in UTF-8 with a header, and other columns are ignored.
-- The routes have the columns `route` and `timer`: each route's current timer, in priority order.
-- The records have the columns `route` and `delay`, with a row for each attempt. Give `-` to read them from standard input.
+- The routes file has the columns `route` and `timer`. It gives each route's current timer, such as `12s` or `4.5s`, in priority order.
+- The records file has the columns `route` and `delay`, with a row for each attempt on a route. Give `-` for its name to read it from standard input.
 
-| `delay` | Meaning |
+| `delay` | What it records |
 |-|-|
-| `2.35s` or `2350ms` | An answer after that time. |
-| `rejected 0.3s` | A refusal after that time, such as congestion, and the call went on to the next route. |
-| `timeout 3s` | Silence until that time, when the switch or the caller gave up. |
-| `failed` | A bare failure, which is taken as silence until the route's *cutoff*, normally its current timer. |
+| `2.35s` or `2350ms` | The route answered after that time. Only these count as *recorded delays*. |
+| `rejected 0.3s` | The route refused the call after that time, as for congestion, and the call went on to the next route. |
+| `timeout 3s` | The route was silent until that time, when the switch or the caller gave up. |
+| `failed` | The attempt failed, and its time wasn't recorded. This *bare failure* is normally taken as silence until the route's current timer ran out. |
 
-The report's `failed` column counts the last three. If any record is a rejection, the column `rejected` counts those again by themselves.
+Record a refusal that ends the call, such as busy, as an answer. A rejection that comes too late for a short timer is recorded as a timeout, so those are undercounted.
 
-- Only a route's bare failures need to have been made with one timer. They can't show a change of timer, so bare failures that span one can give a poor timer with no remark. With `timeout`, you can pool records from before and after a change.
-- Record a refusal that ends the call, such as busy, as an answer.
-- Rejections that come too late for a short timer are recorded as timeouts, so they're undercounted.
-- A route that's marked `never answered` has its timer cut. Its timer may just have been too short, and only records made with a longer one can show that.
+Use `timeout` in place of `failed` if you can, since you can then pool records from before and after a change of timer. A route's bare failures all need to have been made with one timer. If they span a change, they can give a poor timer with no warning.
 
-| Option | Default | Meaning |
+### Options
+| Option | Default | What it sets |
 |-|-|-|
-| `--min`, `--max` | `1s`, `30s` | The shortest and the longest timer allowed. |
-| `--min-records` | `30` | A route with fewer records keeps its timer. |
-| `--redial` | `10s` | How long a caller takes to dial again when no route answers. Raise it to drop fewer calls. |
-| `--min-gain` | `0s` | The least saving that's worth a change of timers. It takes any delay, such as `0.05s` or `10ms`. |
+| `--min`, `--max` | `1s`, `30s` | These are the shortest and the longest timer allowed. |
+| `--min-records` | `30` | A route with fewer records than this keeps its timer. |
+| `--redial` | `10s` | This is how long a caller takes to dial again when no route answers. Raise it to drop fewer calls. |
+| `--min-gain` | `0s` | This is the least saving in setup time that's worth a change of timers. It takes any delay, such as `0.05s` or `10ms`. |
 
-The *saving* is the whole network's expected setup time before, less the one with the best timers, and isn't rounded. If it's less than `--min-gain`, the report repeats the current timers and their figures, exits with 0, and ends with a line such as:
+Current timers, `--min` and `--max` have to be whole tenths of a second above zero. Others are rejected, and not rounded.
 
-    No change: the best timers would save only 0.026s.
+## Reading the report
+| Column | What it shows |
+|-|-|
+| `records` | This counts all the route's attempts, whether or not they were answered. |
+| `failed` | This counts its rejections, timeouts and bare failures. |
+| `rejected` | This counts its rejections again by themselves. The column is only there if some record is a rejection. |
+| `median` | Half of the route's answers are estimated to come within this time. |
+| `spread` | This says how much its delays vary. At 0.34, about two thirds of them are within a factor of 1.4 of the median. |
+| `before`, `after` | These are its current timer and its new one. |
 
-The option does nothing if it's `0s`, if either setup time would be `unknown`, or if the current timers are outside the limits or increase down the order.
+`median` and `spread` come from a *curve* that's fitted to the route's delays. They're `-` for a route that has no curve, because it has too few records or no answer that took over 0.1s.
 
-It exits with 1 if the timers that have to be kept are outside the limits or increase down the order, with 2 for a wrong option or input, and with 3 if output was lost. A closed pipe ends it quietly with 141.
+A row may end with a remark. If it's both `extrapolated` and a `poor fit`, it has the two in that order, with `; ` between them.
 
-## How it chooses
-Each route is taken to answer some share of its calls after a lognormal delay, independently of the other routes. Newton's method finds the likeliest fit, allowing for failures that were only answers too late for the current timer. `median` is the fitted median delay, and `spread` is the standard deviation of the delay's logarithm.
+| Remark | What it means | What to do |
+|-|-|-|
+| `kept` | The route has too few records, so it keeps its timer. No route above it can get a shorter one, and none below it a longer one. | Collect more records, or lower `--min-records`. |
+| `never answered` | None of its records is an answer. It gets the same timer as the route below it, or the minimum if it's last. | Check that the route works before you cut its timer. That may just have been too short, which only records made with a longer one can show. |
+| `extrapolated` | Its timer has grown, and is longer than at least 99% of its recorded delays. So the timer relies on the curve past the end of the records. | Set the timer, and tune again once you have records made with it. |
+| `poor fit` | Its records contradict its curve, so it was tuned from the records themselves as far as they go. | Use the timer, but don't rely on `median` or `spread`. Look for two clusters of delays, even if the slow one is small. If the delays were rounded to whole seconds, finer ones will give a finer timer. Now and then the cause is only chance. |
 
-The cutoff moves past the current timer only if over 1% of the curve's delays are longer, and those are at least three or all of them. It's then the 99th percentile of the curve's delays.
+The *expected setup time* is the mean time from dialing until some route answers. A caller whom no route answers dials again from the top, and the setup time includes that. It's `unknown` if no route is expected to answer. The next line says how many dials go through every route unanswered. That share can rise even as the setup time falls, so raise `--redial` if it's too high for you.
 
-An answer within 0.1s, such as a false ringback, is *instant*. The curve is fitted without those records, so `median` and `spread` describe the other answers. The route is taken to answer that share of its calls at their recorded delays, and the curve gives the rest.
+The report may end with one of these lines:
 
-The curve is fitted without the rejections too. The route is taken to reject that share of its calls, and each costs its recorded time or the timer, whichever is shorter. A timeout at or past the cutoff is a bare failure. An *early* one, before the cutoff, says only that no answer had come by then, so the fit allows that it might have come at any later time, or never.
+| Last line | What it means, and what to do |
+|-|-|
+| `No change: the best timers would save only 0.026s.` | The saving is less than `--min-gain`, so the report repeats the current timers and their figures. Leave the switch as it is. |
+| `The current timers are faster, but break the limits or increase down the order.` | The new timers are only the fastest that follow the rules below. Widen `--min` and `--max`, or consider another order of routes. |
+| `By these records, no route would answer within any timers that are allowed.` | Check the records and `--max` before you change any timer. |
 
-No curve is taken to answer every call. If it's fitted to n records, which leaves out instant answers and rejections, it answers at most n / (n + 1) of those calls, however long the timer. That holds in judging the fit, in both forecasts and in choosing timers. `median` and `spread` stay as fitted.
+The *saving* is the expected setup time before, less the one with the best timers, and isn't rounded. `--min-gain` does nothing if it's `0s`, if either setup time would be `unknown`, or if the current timers are outside the limits or increase down the order.
 
-A route is marked `poor fit` if either of these holds at some whole tenth up to its *reach*:
+### Exit codes
+The command exits with 0 once it has printed a report, even one that says `No change`. If the timers that have to be kept are outside the limits or increase down the order, it names those routes, prints no timers and exits with 1. Change those timers or the limits, or lower `--min-records`.
+
+It exits with 2 for a wrong option or input, and with 3 if output was lost. A closed pipe ends it quietly with 141.
+
+## The rules that timers follow
+- Every timer is a whole number of tenths of a second, from `--min` to `--max`.
+- No route gets a longer timer than a route above it.
+- A route with too few records keeps its timer.
+- In one run, a route's timer may grow to at most twice the longest current timer among that route and those below it, or to `--min` if that's longer. So a timer that's far too short takes several rounds to grow, each with fresh records.
+
+The search finds the least expected setup time among all timers that follow these rules. The same records in any order give the same report. A tighter `--min` or `--max` that allows the chosen timers moves none of them.
+
+Thirty million records of 10,000 routes take about 4 seconds and 750 MB. With rejections and timeouts they take about twice as long and 850 MB, or three times as long if callers give up at all sorts of times.
+
+## How routes are forecast
+You don't need this section to tune a switch. Each route is taken to treat calls independently of the others, and an attempt that's neither answered nor rejected costs its whole timer.
+
+### The cutoff
+A route's *cutoff* is how long its bare failures are taken to have waited. It's normally the route's current timer, but enough longer answers show that the records were made with a longer one. So the cutoff is the 99th percentile of the route's delays if over 1% of them are longer than the timer, and those are at least three or all of them. Answers within 0.1s are left out of that count.
+
+A timeout at or past the cutoff is treated as a bare failure. One that's before the cutoff is *early*.
+
+### The curve
+A route is taken to answer some share of its calls after a lognormal delay, and never to answer the rest. `median` is that delay's median, and `spread` is the standard deviation of its logarithm. Newton's method finds the likeliest curve, and each kind of record has its own part in that.
+- A bare failure may be a call that would have been answered after the cutoff. The fit takes an answer past the cutoff as a bare failure too, though the `failed` column doesn't.
+- An early timeout says only that no answer had come by then, so the answer might have come at any later time, or never.
+- An answer within 0.1s, such as a false ringback, is *instant*, and is left out of the curve. The route is taken to answer that share of its calls at their recorded delays. Instant answers still count as records, answers and recorded delays.
+- A rejection is left out of the curve too. The route is taken to reject that share of its calls, and each costs its recorded time or the timer, whichever is shorter.
+
+No curve is taken to answer every call. If it's fitted to n records, which leaves out instant answers and rejections, it answers at most n / (n + 1) of those calls, however long the timer. That holds in judging the fit, in both forecasts and in choosing timers, and doesn't change `median` or `spread`.
+
+### Poor fits
+The records can only be compared with the curve for as long as enough of them waited. A route's *reach* is its shortest early timeout that fewer than three records outlasted by over 0.1s, or its cutoff if there's none.
+
+An early timeout doesn't show how its call would have ended, so the records are weighted. Each one's *weight* starts at 1. From the shortest up, each early timeout before the reach hands its whole weight, in equal parts, to the records that waited longer.
+
+A route is a `poor fit` if either of these measures holds at some whole tenth up to its reach:
 - The weighted share of its records answered by then differs from the fitted chance by more than 0.05, and by more than 1.5 divided by the square root of its number of records. That number is first divided by the weight that an answer at exactly that time would have.
 - At least five of its answers came later but within its reach, and their weighted share of its records is over five times the fitted chance of an answer in that span.
 
-It's then taken to repeat its weighted records up to its reach. Calls that are neither answered nor rejected by then go on as the fitted route's do, including its later rejections. Two clusters of delays can cause this remark, even if the slow one is small. So can delays that were rounded to whole seconds, which then give a rougher timer, and now and then so can chance.
-
-The reach is the shortest early timeout that fewer than three records outlasted by over 0.1s, or the cutoff if there's none. Each record's weight starts at 1. From the shortest up, each early timeout before the reach hands its whole weight, in equal parts, to the records that waited longer.
-
-An attempt that's neither answered nor rejected costs its whole timer. A caller whom no route answers redials from the top, and the setup time includes that. The search finds the least expected setup time among all timers that follow the rules. A timer marked `extrapolated` relies on the fitted curve past the end of the records, so tune again once you have records made with it.
-
-In one run, a route's timer may be at most twice the longest current timer among that route and those below it, or `--min` if that's longer. The search chooses the fastest timers within those bounds. So a timer that's far too short takes several rounds to grow, each with fresh records.
-
-The same records in any order give the same report. A tighter `--min` or `--max` that allows the chosen timers moves none of them.
-
-Thirty million records of 10,000 routes take about 4 seconds and 750 MB. With rejections and timeouts they take about twice as long and 850 MB, or three times if callers give up at all sorts of times.
+Such a route is taken to repeat its weighted records up to its reach. Calls that are neither answered nor rejected by then go on as the fitted route's do, including its later rejections.
 
 ## What's proved, and what's tested
-Proved about delays and timers:
+A proof covers every input, and a test only the inputs that it tries. `stet prove` checks the proofs, and `stet test --scripts` runs the tests.
+
+### Proved
+These are proved about delays and timers:
 - A delay is read as exactly its milliseconds. All other text is rejected, as are parts of a millisecond and delays of 2^63 ms or more.
 - A delay is accepted as a timer exactly if it's a whole number of tenths above zero, and it isn't rounded.
 - A timer is printed as exactly its length, with one digit after the point, and reads back as itself.
 
-Proved about the files, from their text on:
+These are proved about the files, from their text on:
 - The routes are those of the routes file, in its order, each with its own timer.
 - Each record is counted once, for the route that it names, as its own kind and with exactly its time. So a rejection is never read as an answer. None is dropped.
 - Valid CSV is accepted, if it has each of the two columns once and every row is valid. The routes file also needs at least one route, and none twice.
 - A file that lacks one of its two columns, or has one twice, is rejected.
 
-Proved about tuning:
+These are proved about tuning:
 - Every chosen timer is a whole number of tenths of a second, within the minimum and the maximum.
 - No route gets a longer timer than a route above it.
 - A route with too few records keeps its timer.
@@ -97,7 +147,7 @@ Proved about tuning:
 - The order of a route's records never changes its curve, the judgment of its fit, or what it's forecast to do, even in the last bit.
 - Tuning always ends. The proof doesn't say how soon.
 
-Proved about the report:
+These are proved about the report:
 - It's about the routes that were read. Its timers follow the rules above on whole tenths, limits, order, kept routes and growth, with or without `--min-gain`.
 - A run that succeeds prints the report and nothing else on standard output. If reading or tuning fails, it prints nothing there.
 - It gives the timers that the search chose, unless `--min-gain` holds them back. That option has no effect on the search.
@@ -111,19 +161,21 @@ It isn't proved that the search's timers are the fastest, or that the setup time
 
 The proofs start from the parsed options and the files' text, and stop at the cells that are handed to the library that lines up the table. They rely on the claims of Stet's own libraries, including what counts as CSV, and suppose that memory doesn't run out.
 
-Only tested:
-- The fit: against known distributions and a plainly written likelihood, with and without early timeouts, for convergence over sweeps of inputs, that a few answers past the timer barely move it, that one or two of them don't move the cutoff unless they're all there are, and that instant answers only take their own share of the calls.
-- Which routes fit poorly, by either measure, and what each route is forecast to do, against a plain version that hands on each timeout's weight and tries every tenth.
-- That a shorter timer never drops five or more recorded answers that are over five times the share it's forecast to drop, on routes with no early timeouts.
-- That the evenly spaced quantiles of one curve aren't called a poor fit, however few of them were made with a long timer.
-- That no curve is forecast to answer every call.
-- That the forecasts never count a rejection as an answer, or as longer than it took.
-- The expected setup times before and after, against simulated calls, and that dropping calls doesn't count as fast.
-- That no timers within the rules and the bound on growth are faster than those that the search chose, by the report's forecasts, to one part in a billion, and that no timer could be shortened without losing answers. Both are checked by trying all timers on small networks.
-- That the same records in any order go on to give the same timers and the same report.
-- That setting `--max` to the longest chosen timer, or `--min` to the shortest, moves no timer.
-- That a saving under `--min-gain` is held back whenever the current timers are allowed, and that rounding doesn't hold back one of exactly `--min-gain`.
-- Parsing the options, their defaults, opening the files, that the command refuses nothing else, the exit codes, and the messages with their line numbers and route names.
-- The table's other headings and its layout, its `median` and `spread`, the words after `extrapolated`, and the figures and other words in the lines below it.
+### Only tested
+- The fit is tested against known distributions and a plainly written likelihood, with and without early timeouts, and for convergence over sweeps of inputs.
+- A few answers past the timer barely move the fit, and one or two don't move the cutoff unless they're all there are. Instant answers only take their own share of the calls.
+- Which routes fit poorly, by either measure, and what each route is forecast to do, are compared with a plain version that hands on each timeout's weight and tries every tenth.
+- On routes with no early timeouts, a shorter timer never drops five or more recorded answers that are over five times the share it's forecast to drop.
+- The evenly spaced quantiles of one curve aren't called a poor fit, however few of them were made with a long timer.
+- No curve is forecast to answer every call.
+- The forecasts never count a rejection as an answer, or as longer than it took.
+- The expected setup times before and after match simulated calls, and dropping calls doesn't count as fast.
+- No timers that follow the rules are faster than those that the search chose, by the report's forecasts, to one part in a billion. No timer could be shortened without losing answers. Both are checked by trying all timers on small networks.
+- The same records in any order go on to give the same timers and the same report.
+- Setting `--max` to the longest chosen timer, or `--min` to the shortest, moves no timer.
+- A saving under `--min-gain` is held back whenever the current timers are allowed, and rounding doesn't hold back one of exactly `--min-gain`.
+- Tests cover parsing the options, their defaults, opening the files, the exit codes, and the messages with their line numbers and route names. They also check that the command refuses nothing else.
+- Tests cover the table's other headings and its layout, its `median` and `spread`, the words after `extrapolated`, and the figures and other words in the lines below it.
 
-Checked at run time: that Newton's method converged. The program panics if it didn't, so that could still turn away valid input, though no such input is known. It's proved that nothing else panics, from reading the files to printing the report.
+### Checked on every run
+The program checks that Newton's method converged, and panics if it didn't. That could still turn away valid input, though no such input is known. It's proved that nothing else panics, from reading the files to printing the report.
