@@ -9,7 +9,7 @@ None.
 3. A route with too few records keeps its timer, and the report tells me so.
 4. I'm only refused timers when none could meet rules 1 to 3.
 5. No timer more than doubles the longest current timer from its route down, unless my minimum forces it.
-6. No other timers that meet rules 1 to 3 and 5 set up calls faster, going by the forecasts that the report uses, unless it says `No change`. It then changes no timer, and holds back a saving of less than `--min-gain`.
+6. No other timers that meet rules 1 to 3 and 5 set up calls faster, going by the forecasts that the report uses, unless it says `No change`. It then changes no timer, and the saving that it holds back is less than `--min-gain`.
 7. Dropping calls never counts as setting them up quickly.
 8. A row says `poor fit` exactly when its records contradict its curve, by either measure in README.md.
 9. No curve is forecast to answer every call.

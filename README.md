@@ -56,7 +56,7 @@ Current timers, `--min` and `--max` have to be whole tenths of a second above ze
 | `spread` | This says how much its delays vary. At 0.34, about two thirds of them are within a factor of 1.4 of the median. |
 | `before`, `after` | These are its current timer and its new one. |
 
-`median` and `spread` come from a *curve* that's fitted to the route's delays. They're `-` for a route that has no curve, because it has too few records or no answer that took over 0.1s.
+`median` and `spread` come from a *curve* that's fitted to the route's delays, leaving out any answers within 0.1s. They're `-` for a route that has no curve, because it has too few records or no answer that took longer.
 
 A row may end with a remark. If it's both `extrapolated` and a `poor fit`, it has the two in that order, with `; ` between them.
 
@@ -98,7 +98,7 @@ Thirty million records of 10,000 routes take about 4 seconds and 750 MB. With re
 You don't need this section to tune a switch. Each route is taken to treat calls independently of the others, and an attempt that's neither answered nor rejected costs its whole timer.
 
 ### The cutoff
-A route's *cutoff* is how long its bare failures are taken to have waited. It's normally the route's current timer, but enough longer answers show that the records were made with a longer one. So the cutoff is the 99th percentile of the route's delays if over 1% of them are longer than the timer, and those are at least three or all of them. Answers within 0.1s are left out of that count.
+A route's *cutoff* is how long its bare failures are taken to have waited. It's normally the route's current timer, but enough longer answers show that the records were made with a longer one. So the cutoff is the 99th percentile of the route's recorded delays if over 1% of them are longer than the timer, and those are at least three or all of them. Answers within 0.1s are left out of that count.
 
 A timeout at or past the cutoff is treated as a bare failure. One that's before the cutoff is *early*.
 
